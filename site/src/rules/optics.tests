@@ -1,0 +1,60 @@
+import ./axis { Bearing, Lean }
+
+type Slant = Int where -45 <= it <= 45
+
+test "a level grain goes dark four times in a turn, where its axis lines up with a filter" {
+  dark_turns =
+    List.filled_by(360, i => i).filter(turn => level(Axis(20, 50), Pose { turn: F64(turn) }) == 0)
+  expect dark_turns == [70, 160, 250, 340]
+}
+
+test "an upright grain is dark at every turn" (turn: Bearing) {
+  expect level(Axis(0, 0), Pose { turn: F64(turn) }) == 0
+}
+
+test "tilting leaves an axis dark if it runs across the hinge, and lights one that runs along it" {
+  for tilt in [-40.0, -20.0, 20.0, 40.0] {
+    expect level(Axis(90, 50), Pose { tilt }) == 0
+    expect level(Axis(0, 50), Pose { tilt }) > 20
+  }
+}
+
+test "swinging the filters lights a flat axis, but not one that points at the viewer" {
+  expect level(Axis(90, 60), Pose { tilt: 30.0, swing: 45.0 }) > 50
+  expect level(Axis(90, 30), Pose { tilt: -30.0, swing: 45.0 }) == 0
+}
+
+// This model works from the other side. It brings the beam and the filters into the slice's frame,
+// and follows the two waves' amplitudes from one filter to the next.
+fn light_by_amplitudes(end: Vector, pose: Pose) -> Light {
+  polarizer = into_slice(vector.toward(pose.swing, 90.0), pose)
+  analyzer = into_slice(vector.toward(pose.swing + 90.0, 90.0), pose)
+  beam = into_slice(Vector { z: 1.0 }, pose)
+  sideways = end - beam * end.dot(beam)
+  across = sideways.dot(sideways)
+  if across < 1e-12 { return Light {} }
+  amplitude = 2.0 * sideways.dot(polarizer) * sideways.dot(analyzer) / across
+  spectrum.after_delay(980.0 * across / beam.z) * (amplitude * amplitude)
+}
+
+fn into_slice(seen: Vector, pose: Pose) -> Vector {
+  Pose { turn: -pose.turn }.carry(
+    Pose { tilt: -pose.tilt }.carry(Pose { nod: -pose.nod }.carry(seen))
+  )
+}
+
+test "the light agrees with a model of the two waves, from either end of the axis" (
+  bearing: Bearing,
+  lean: Lean,
+  turn: Bearing,
+  tilt: Slant,
+  nod: Slant,
+  swing: Slant,
+) {
+  pose = Pose { turn: F64(turn), tilt: F64(tilt), nod: F64(nod), swing: F64(swing) }
+  end = vector.toward(F64(bearing), F64(lean))
+  for either in [end, end * -1.0] {
+    gap = light(Axis(bearing, lean), pose) - light_by_amplitudes(either, pose)
+    expect gap.red.abs() + gap.green.abs() + gap.blue.abs() < 1e-6
+  }
+}
