@@ -1,0 +1,113 @@
+// The four steps of a measurement, and what the stage may do in each. The bench never sees a true
+// axis, so it records a mistake as readily as a right answer.
+import ./axis { Bearing }
+import ./pose { Pose }
+import ./reading { Reading, Stance, Tilt, max_tilt }
+import ./slice { GrainNumber }
+
+const nod_angle = 30.0
+const swing_angle = 45.0
+
+// No grain has been picked while the bench is `exploring`.
+pub table Step | can_turn: Bool | can_tilt: Bool {
+  exploring    | true           | true
+  darkening    | true           | false
+  testing      | false          | true
+  sloping      | false          | true
+  deciding     | false          | false
+}
+
+pub type Bench {
+  pub readonly step: Step = :exploring,
+  pub readonly grain: GrainNumber? = none,
+  pub readonly turn: Bearing = 0,
+  pub readonly tilt: Tilt = 0,
+  test_tilt: Int = 0,
+  was_helped: Bool = false,
+}
+  claim (@step == :exploring) == (@grain is none)
+  // A dark position means nothing unless the stage is level.
+  claim if @step == :darkening { @tilt == 0 }
+
+pub fn Bench.new() -> Bench { Bench {} }
+
+pub fn Bench.pose(self) -> Pose {
+  Pose {
+    turn: F64(@turn),
+    tilt: F64(@tilt),
+    nod: if @step == :sloping { nod_angle } else { 0.0 },
+    swing: if @step == :deciding { swing_angle } else { 0.0 },
+  }
+}
+
+pub fn Bench.turn_to(edit self, degrees: Int) {
+  claim if not old @step.can_turn { identical(self, old self) }
+
+  if @step.can_turn { @turn = degrees.floor_mod(360) }
+}
+
+pub fn Bench.tilt_to(edit self, degrees: Int) {
+  claim if not old @step.can_tilt { identical(self, old self) }
+
+  if not @step.can_tilt { return }
+  @tilt = degrees.clamp(-max_tilt, max_tilt)
+  if @step == :testing { @test_tilt = max(@test_tilt, @tilt.abs()) }
+}
+
+// Nothing but the turn is left over from the grain before.
+pub fn Bench.pick(edit self, grain: GrainNumber) {
+  self = Bench { step: :darkening, grain, turn: @turn }
+}
+
+pub fn Bench.cancel(edit self) { self = Bench { turn: @turn } }
+
+pub fn Bench.note_help(edit self) { @was_helped = true }
+
+pub fn Bench.confirm_dark(edit self) {
+  match @step {
+    :darkening => self = Bench { ..self, step: :testing, test_tilt: 0 }
+    :sloping => @step = :deciding
+    else => {}
+  }
+}
+
+// A grain that lights up has its axis along the hinge, and a quarter turn lays it across.
+pub fn Bench.answer_test(edit self, lit_up: Bool) {
+  if @step != :testing { return }
+  if lit_up { @turn = (@turn + 90) % 360 }
+  @tilt = 0
+  @step = :sloping
+}
+
+// Ends the measurement, so a second press has nothing to record.
+pub fn Bench.finish(edit self, stance: Stance) -> Reading? {
+  claim (result is none) == (old @step != :deciding)
+  claim if result is some(taken) {
+    old @grain == taken.grain
+      and taken.axis() == reading.axis_at(old @turn, old @tilt, stance)
+      and @step == :exploring
+  }
+
+  if @step != :deciding { return none }
+  grain = try @grain
+  taken = Reading {
+    grain,
+    turn: @turn,
+    tilt: @tilt,
+    stance,
+    test_tilt: @test_tilt,
+    was_helped: @was_helped,
+  }
+
+  @cancel()
+  taken
+}
+
+pub fn Bench.go_back(edit self) {
+  match @step {
+    :exploring | :darkening => @cancel()
+    :testing => self = Bench { ..self, step: :darkening, tilt: 0 }
+    :sloping => self = Bench { ..self, step: :testing, tilt: 0 }
+    :deciding => @step = :sloping
+  }
+}
