@@ -1,0 +1,73 @@
+// Compares a reading with the truth, and names the mistake if there was one.
+import ./axis { Axis, Bearing, Lean }
+import ./notebook
+import ./reading { Reading }
+import ./slice { Grain, Slice }
+
+// A careful student on a real stage gets within about this many degrees.
+pub const tolerance = 5
+
+// A mistake is still recognized when the rest of the reading is this many degrees out.
+const leeway = 15
+
+pub table Verdict | label: Str {
+  on_target       | "On target"
+  quarter_turn    | "Quarter turn out"
+  wrong_stance    | "Upright and flat swapped"
+  off_target      | "Off target"
+}
+
+pub data Mark { grain: Grain, reading: Reading, tries: Size, error: Lean, verdict: Verdict }
+
+// The angle between two lines on a compass, whichever way along them the bearings point.
+fn gap_between(bearing: Bearing, other: Bearing) -> Lean {
+  apart = (bearing - other).floor_mod(180)
+  min(apart, 180 - apart)
+}
+
+pub fn judge(taken: Reading, truth: Axis) -> Verdict {
+  // How far round from the left-to-right line the true axis was, with the stage at that turn.
+  spec askew = (truth.bearing + taken.turn - 90).floor_mod(180)
+  claim (result == :on_target) == (taken.axis().angle_to(truth) <= 5)
+
+  // Following the wrong dark position is always exposed, unless the axis is too steep to matter.
+  claim if 75 <= askew <= 105 and truth.lean > 5 { result is :quarter_turn | :on_target }
+
+  // Nobody who followed the right one is accused of it.
+  claim if askew <= 45 or askew >= 135 { result != :quarter_turn }
+
+  if taken.axis().angle_to(truth) <= tolerance { return :on_target }
+
+  // An axis that's nearly upright has no bearing to get wrong.
+  gap = gap_between(reading.bearing_across(taken.turn), truth.bearing)
+  if truth.lean > tolerance and gap >= 90 - leeway { return :quarter_turn }
+
+  swapped = Reading { ..taken, stance: if taken.stance == :flat { :upright } else { :flat } }
+  if swapped.axis().angle_to(truth) <= leeway { :wrong_stance } else { :off_target }
+}
+
+// The final summary, which all of the debrief is drawn from.
+pub fn mark_all(slice: Slice, readings: [Reading]) -> List<Mark> {
+  claim every later in 0..result.size {
+    every earlier in 0..later { result[earlier].grain.number != result[later].grain.number }
+  }
+
+  claim every taken in readings {
+    any mark in result { mark.grain.number == taken.grain }
+  }
+
+  claim every mark in result {
+    readings.last_where(taken => taken.grain == mark.grain.number) == mark.reading
+  }
+
+  notebook.summarize(readings).map(entry => {
+    grain = slice.grain(entry.reading.grain)
+    Mark {
+      grain,
+      reading: entry.reading,
+      tries: entry.tries,
+      error: entry.reading.axis().angle_to(grain.axis),
+      verdict: judge(entry.reading, grain.axis),
+    }
+  })
+}
