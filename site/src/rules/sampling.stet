@@ -1,0 +1,50 @@
+// Whether the grains that a student chose are a fair sample of the slice.
+import ./slice { Grain, SizeClass, Slice, grain_count }
+
+pub const fewest_to_judge = 5
+
+pub type Preference = too_few | large | small | even
+
+// `ranks` has each chosen grain's place in order of size, from 0 for the smallest. This is
+// Wilcoxon's rank-sum test, which a blind pick fails about one time in twenty on each side.
+pub fn preference(ranks: [Size]) -> Preference {
+  require ranks.size <= grain_count
+
+  chosen: Int = ranks.size
+  if chosen < fewest_to_judge { return :too_few }
+
+  // Twice the distance of the ranks' total from what a blind pick would average.
+  excess = 2 * ranks.sum(rank => Int(rank)) - chosen * (grain_count - 1)
+  is_unlikely = 10 * excess * excess >= 9 * chosen * (grain_count - chosen) * (grain_count + 1)
+
+  // Skipping one tiny grain out of 90 would be unlikely too, but it skews nothing.
+  is_sizable = 10 * excess.abs() >= chosen * grain_count
+  if not (is_unlikely and is_sizable) { :even } else if excess > 0 { :large } else { :small }
+}
+
+pub data Sample {
+  preference: Preference,
+  // How many grains were chosen from each SizeClass, in order.
+  counts: List<Size>,
+  // The chosen grains' mean area, as a multiple of the slice's.
+  area_ratio: F64,
+  // Both of these are means of the true leans, so only the choice of grains can part them.
+  chosen_lean: F64,
+  slice_lean: F64,
+}
+
+pub fn assess(slice: Slice, chosen: [Grain]) -> Sample {
+  require not chosen.is_empty()
+
+  Sample {
+    preference: preference(chosen.map(grain => grain.rank)),
+    counts: SizeClass.all.map(size => chosen.count(grain => grain.size_class() == size)),
+    area_ratio: mean(chosen, grain => grain.area) / mean(slice.grains, grain => grain.area),
+    chosen_lean: mean(chosen, grain => F64(grain.axis.lean)),
+    slice_lean: mean(slice.grains, grain => F64(grain.axis.lean)),
+  }
+}
+
+fn mean(grains: [Grain], measure: fn(Grain) -> F64) -> F64 {
+  grains.sum(measure) / F64(grains.size)
+}
