@@ -17,6 +17,11 @@ pub table Step | can_turn: Bool | can_tilt: Bool {
   deciding     | false          | false
 }
 
+pub table Dial | label: Str | lowest: Int | highest: Int {
+  turn         | "Turn"     | 0           | 359
+  tilt         | "Tilt"     | -max_tilt   | max_tilt
+}
+
 pub type Bench {
   pub readonly step: Step = :exploring,
   pub readonly grain: GrainNumber? = none,
@@ -52,6 +57,19 @@ pub fn Bench.tilt_to(edit self, degrees: Int) {
   if not @step.can_tilt { return }
   @tilt = degrees.clamp(-max_tilt, max_tilt)
   if @step == :testing { @test_tilt = max(@test_tilt, @tilt.abs()) }
+}
+
+pub fn Bench.is_free(self, dial: Dial) -> Bool {
+  if dial == :turn { @step.can_turn } else { @step.can_tilt }
+}
+
+pub fn Bench.setting(self, dial: Dial) -> Int {
+  if dial == :turn { @turn } else { @tilt }
+}
+
+// The dial that this step is about, which dragging and the arrow keys move.
+pub fn Bench.main_dial(self) -> Dial {
+  if @step.can_turn { :turn } else { :tilt }
 }
 
 // Nothing but the turn is left over from the grain before.

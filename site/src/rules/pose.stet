@@ -13,6 +13,8 @@ pub data Pose {
   swing: F64 = 0.0,
 }
 
+pub Pose is vector
+
 // Where a direction that's fixed in the slice points, as the viewer sees it.
 pub fn Pose.carry(self, in_slice: Vector) -> Vector {
   (turned_x, y) = rotate(in_slice.x, in_slice.y, @turn)
@@ -26,6 +28,18 @@ fn rotate(first: F64, second: F64, degrees: F64) -> (F64, F64) {
   (sin, cos) = (degrees.to_radians().sin(), degrees.to_radians().cos())
   (first * cos + second * sin, second * cos - first * sin)
 }
+
+// A share of the way to another pose, turning the short way round. It arrives once it's close.
+pub fn Pose.eased_toward(self, goal: Pose, share: F64) -> Pose {
+  gap = Pose { ..goal - self, turn: (goal.turn - @turn + 180.0).floor_mod(360.0) - 180.0 }
+  is_close = gap.turn.abs() + gap.tilt.abs() + gap.nod.abs() + gap.swing.abs() < 0.2
+  if is_close { goal } else { self + gap * share }
+}
+
+expect Pose { turn: 350.0 }.eased_toward(Pose { turn: 10.0, nod: 30.0 }, 0.25)
+  == Pose { turn: 355.0, nod: 7.5 }
+
+expect Pose { turn: 359.9 }.eased_toward(Pose {}, 0.25) == Pose {}
 
 expect Pose { turn: 90.0 }.carry(Vector { y: 1.0 }).x.is_near(1.0, 1e-9)
 expect Pose { tilt: 30.0 }.carry(Vector { x: 1.0 }).z.is_near(-0.5, 1e-9)

@@ -1,5 +1,6 @@
 // Ice splits light into two waves, and delays one of them. Between crossed filters, each
 // wavelength then gets through more or less, which gives the colors of the Michel-Lévy chart.
+import colors { Color }
 import math { pi }
 
 // Each part is a share of the lamp's light, from 0 to 1.
@@ -8,13 +9,10 @@ pub Light is vector
 
 pub fn Light.brightness(self) -> F64 { (@red + @green + @blue) / 3.0 }
 
-// The light as a screen's red, green and blue, from 0 to 255.
-pub fn Light.on_screen(self) -> (Int, Int, Int) { (encode(@red), encode(@green), encode(@blue)) }
+pub fn Light.color(self) -> Color { colors.rgb(encode(@red), encode(@green), encode(@blue)) }
 
-// This is sRGB's curve.
-fn encode(share: F64) -> Int {
-  level = if share <= 0.0031308 { 12.92 * share } else { 1.055 * share.pow(1.0 / 2.4) - 0.055 }
-  (level * 255.0).round().to_int_clamped(0, 255)
+fn encode(share: F64) -> u8 {
+  u8((colors.linear_to_srgb(share) * 255.0).round().to_int_clamped(0, 255))
 }
 
 // What a wavelength, in nanometers, adds to a screen's white.
@@ -70,7 +68,7 @@ fn bump(at: F64, peak: F64, width_below: F64, width_above: F64) -> F64 {
 }
 
 test "the colors come in the order of the Michel-Lévy chart" {
-  expect after_delay(0.0).on_screen() == (0, 0, 0)
+  expect after_delay(0.0).color() == colors.rgb(0, 0, 0)
 
   white = after_delay(260.0)
   expect white.red > 0.85 and white.green > 0.85 and white.blue > 0.85

@@ -1,0 +1,32 @@
+// The state of the bench, and all that a student can do to it.
+import ./rules/bench { Bench, Dial }
+import ./rules/pose { Pose }
+
+// The time in which the stage covers about two thirds of a move, in milliseconds.
+const glide_time = 70.0
+
+pub var bench = Bench()
+
+// Where the stage is at this instant, on its way to the bench's settings. The grains' shapes and
+// their light are both drawn from this, so they agree in every frame.
+pub var pose = Pose {}
+
+task glide {
+  run while @pose != @bench.pose()
+
+  var elapsed = 16.0, last_frame = await Window.next_frame()
+  loop {
+    is_instant = Window.matches_media("(prefers-reduced-motion: reduce)")
+    share = if is_instant { 1.0 } else { 1.0 - (-elapsed / glide_time).exp() }
+    @pose = @pose.eased_toward(@bench.pose(), share)
+    now = await Window.next_frame()
+    elapsed = now - last_frame
+    last_frame = now
+  }
+}
+
+pub fn set(dial: Dial, degrees: Int) {
+  if dial == :turn { @bench.turn_to(degrees) } else { @bench.tilt_to(degrees) }
+}
+
+pub fn nudge(dial: Dial, degrees: Int) { set(dial, @bench.setting(dial) + degrees) }

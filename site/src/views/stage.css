@@ -1,0 +1,17 @@
+.stage {
+  grid-area: stage;
+  justify-self: center;
+  width: min(100%, max(20rem, 100dvh - 7.5rem));
+}
+
+svg { display: block; width: 100%; user-select: none }
+
+.housing { fill: #03070b; stroke: var(--edge); stroke-width: 2 }
+.filters { fill: var(--faint) }
+.ring-side { fill: #35516a }
+.ring { fill: #16283a; stroke: #4b6b86; stroke-width: 1.5 }
+.ticks { stroke: #7f9bb3 }
+.notch { fill: var(--ice) }
+text { fill: #b4c8d9; font-size: 12px; text-anchor: middle }
+
+.grain { stroke: #10161d; stroke-width: 1.1; stroke-linejoin: round }

@@ -1,0 +1,72 @@
+// The slice on its stage, as it's seen through the filters.
+import ../archive
+import ../lab
+import ../rules/optics
+import ../rules/slice { Grain }
+import ../rules/vector
+import ./drawing
+
+const slice_radius = 250.0
+const ring_radius = 284.0
+const ring_depths = [24.0, 20.0, 16.0, 12.0, 8.0, 4.0]
+
+pub view Stage() {
+  <div class="stage">
+    <svg viewBox="-310 -310 620 620" role="img" aria-label="The slice of ice on its stage">
+      <Filters/>
+      for i, depth in ring_depths key i {
+        <circle
+          class="ring-side"
+          r={ring_radius}
+          transform={drawing.placement(lab.pose, depth: depth)}
+        />
+      }
+      <g class="slice" transform={drawing.placement(lab.pose)}>
+        <Ring/>
+        for grain in archive.slice.grains { <GrainShape grain={grain}/> }
+      </g>
+    </svg>
+  </div>
+}
+
+view GrainShape(grain: Grain) {
+  live shape = drawing.outline(grain.cell.outline, slice_radius)
+
+  <path
+    class="grain"
+    data-grain={grain.number}
+    d={@shape}
+    fill="{optics.light(grain.axis, lab.pose).color()}"
+  />
+}
+
+// The ring turns with the slice, so its numbers are the plot's bearings.
+view Ring() {
+  <circle class="ring" r={ring_radius}/>
+  <circle r={slice_radius + 2.0}/>
+  <path class="ticks" d={ticks()}/>
+  <path class="notch" d="M0 -254 l-9 -22 h18 z"/>
+  for bearing in 30..360 by 30 {
+    <text y="-268" transform="rotate({bearing})">"{bearing}"</text>
+  }
+}
+
+fn ticks() -> Text {
+  List
+    .filled_by(180, i => {
+      outward = vector.toward(F64(2 * i), 90.0)
+      length = if i % 5 == 0 { 9.0 } else { 4.0 }
+      drawing.line_through([outward * 254.0, outward * (254.0 + length)], 1.0)
+    })
+    .join("")
+}
+
+// The four marks outside the ring show the two filters' directions.
+view Filters() {
+  <circle class="housing" r="298"/>
+  <g class="filters" transform="rotate({lab.pose.swing.to_fixed(1)})">
+    for bearing in 0..360 by 90 {
+      <path d="M0 -289 l-7 -17 h14 z" transform="rotate({bearing})"/>
+    }
+  </g>
+}
