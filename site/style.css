@@ -16,14 +16,10 @@
   --amber: #ffc266;
 }
 
-body {
-  background: radial-gradient(ellipse 90% 80% at 50% 45%, #12283b, var(--night)) fixed var(--night);
-}
-
 .lab {
-  max-width: 96rem;
-  margin-inline: auto;
-  padding: 0 clamp(0.75rem, 2vw, 1.75rem) 1.25rem;
+  min-height: 100dvh;
+  padding: 0 max(clamp(0.75rem, 2vw, 1.75rem), 50% - 46rem) 1.25rem;
+  background: radial-gradient(ellipse 70% 30rem at 50% 25rem, #142c41, var(--night));
 }
 
 .panel {

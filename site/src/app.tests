@@ -1,5 +1,5 @@
-import test_tabs { css, open_tab }
-import ./helpers { black, fill_of, set, text_of }
+import test_tabs { css, open_blank_tab, open_tab }
+import ./helpers { black, fill_of, grain, set, stage, text_of }
 
 with test_tabs
 
@@ -32,4 +32,40 @@ test "the turn wraps round, and the tilt stops at its limit" {
   set(tab, "Tilt", 45)
   tab.click("Tilt 1° more")
   expect text_of(tab, ".dial output") == "359° | 45°"
+}
+
+test "dragging round the stage turns it, and doesn't pick the grain that was pressed" {
+  tab = open_tab("/")
+  tab.point_at(stage(), 0.0, -200.0)
+  tab.pointer_down()
+  tab.point_at(stage(), 200.0, 0.0)
+  expect text_of(tab, ".turn-angle") == "90°"
+  tab.point_at(stage(), -200.0, 0.0)
+  tab.pointer_up()
+  tab.point_at(stage(), 0.0, 200.0)
+  expect text_of(tab, ".turn-angle") == "270°"
+  expect tab.count(css(".highlight")) == 0
+}
+
+test "a click picks a grain, and levels the stage" {
+  tab = open_tab("/")
+  set(tab, "Tilt", 20)
+  tab.click(grain(47))
+  expect tab.attribute(css(".highlight .shadow"), "d") == tab.attribute(grain(47), "d")
+  expect text_of(tab, ".tilt-angle") == "0°"
+}
+
+test "a second finger doesn't take over a drag, and a canceled touch picks nothing" {
+  tab = open_blank_tab()
+  tab.add_touch_screen()
+  tab.visit("/")
+  tab.finger_down(stage(), 0.0, -200.0)
+  tab.finger_down(stage(), -200.0, 0.0, finger: 2)
+  tab.finger_move(stage(), 0.0, 200.0, finger: 2)
+  tab.finger_up(finger: 2)
+  expect text_of(tab, ".turn-angle") == "0°"
+  tab.cancel_touch()
+  expect tab.count(css(".highlight")) == 0
+  tab.tap(grain(47))
+  expect tab.count(css(".highlight")) == 1
 }

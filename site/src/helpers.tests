@@ -3,6 +3,9 @@ import test_tabs { BrowserTab, css, wait }
 
 pub const black = "#000000ff"
 
+// Its coordinates run from -310 to 310, with y pointing down.
+pub fn stage() -> Text { css(".stage svg") }
+
 pub fn grain(number: Int) -> Text { css("[data-grain='{number}']") }
 
 // Moves a slider, and waits for the stage to get there.

@@ -1,4 +1,6 @@
 // The state of the bench, and all that a student can do to it.
+import ./archive
+import ./rules/slice { GrainNumber }
 import ./rules/bench { Bench, Dial }
 import ./rules/pose { Pose }
 
@@ -6,6 +8,7 @@ import ./rules/pose { Pose }
 const glide_time = 70.0
 
 pub var bench = Bench()
+pub live grain = @bench.grain.map(number => archive.slice.grain(number))
 
 // Where the stage is at this instant, on its way to the bench's settings. The grains' shapes and
 // their light are both drawn from this, so they agree in every frame.
@@ -30,3 +33,10 @@ pub fn set(dial: Dial, degrees: Int) {
 }
 
 pub fn nudge(dial: Dial, degrees: Int) { set(dial, @bench.setting(dial) + degrees) }
+
+pub fn pick(number: GrainNumber) { @bench.pick(number) }
+
+// A stray tap mustn't throw away a measurement that's under way.
+pub fn tap(number: GrainNumber) {
+  if @bench.step is :exploring | :darkening and @bench.grain != number { pick(number) }
+}

@@ -4,7 +4,10 @@
   width: min(100%, max(20rem, 100dvh - 7.5rem));
 }
 
-svg { display: block; width: 100%; user-select: none }
+svg { display: block; width: 100%; user-select: none; touch-action: none; cursor: grab }
+svg:active { cursor: grabbing }
+:is(.testing, .sloping) svg { cursor: ew-resize }
+.deciding svg { cursor: default }
 
 .housing { fill: #03070b; stroke: var(--edge); stroke-width: 2 }
 .filters { fill: var(--faint) }
@@ -14,4 +17,8 @@ svg { display: block; width: 100%; user-select: none }
 .notch { fill: var(--ice) }
 text { fill: #b4c8d9; font-size: 12px; text-anchor: middle }
 
-.grain { stroke: #10161d; stroke-width: 1.1; stroke-linejoin: round }
+.grain { stroke: #222c37; stroke-width: 1; stroke-linejoin: round }
+:is(.exploring, .darkening) svg:not(:active) .grain { cursor: pointer }
+
+.highlight { fill: none; stroke: white; stroke-width: 2.5; stroke-linejoin: round; pointer-events: none }
+.highlight .shadow { stroke: black; stroke-width: 6 }

@@ -2,17 +2,55 @@
 import ../archive
 import ../lab
 import ../rules/optics
-import ../rules/slice { Grain }
+import ../rules/slice { Grain, GrainNumber }
 import ../rules/vector
 import ./drawing
+import ./grip { Grip }
 
 const slice_radius = 250.0
 const ring_radius = 284.0
 const ring_depths = [24.0, 20.0, 16.0, 12.0, 8.0, 4.0]
 
 pub view Stage() {
-  <div class="stage">
-    <svg viewBox="-310 -310 620 620" role="img" aria-label="The slice of ice on its stage">
+  var held: Grip? = none
+
+  // A grain hears a press before the stage does, and leaves its number here.
+  var pressed: GrainNumber? = none
+
+  fn take_hold(event: PointerEvent) {
+    grain = @pressed.take()
+    if event.button != 0 or @held is some(other) and other.pointer != event.id { return }
+    dial = lab.bench.main_dial()
+    setting = lab.bench.setting(dial)
+    start = grip.from_middle(event)
+    @held = Grip { pointer: event.id, grain, step: lab.bench.step, dial, setting, start }
+  }
+
+  fn follow(event: PointerEvent) {
+    // A key may have moved on to another step, which this drag has no say in.
+    if @held?.step != lab.bench.step { @held = none }
+    if edit @held is some(hold) and hold.pointer == event.id {
+      if hold.follow(event) is some(degrees) { lab.set(hold.dial, degrees) }
+    }
+  }
+
+  fn let_go(event: PointerEvent) {
+    hold = @held else return
+    if hold.pointer != event.id { return }
+    @held = none
+    if not hold.is_dragging and hold.grain is some(grain) { lab.tap(grain) }
+  }
+
+  <div class="stage {lab.bench.step.name}">
+    <svg
+      viewBox="-310 -310 620 620"
+      role="img"
+      aria-label="The slice of ice on its stage"
+      on.pointerdown={take_hold(event)}
+      on.pointermove={follow(event)}
+      on.pointerup={let_go(event)}
+      on.pointercancel={@held = none}
+    >
       <Filters/>
       for i, depth in ring_depths key i {
         <circle
@@ -23,13 +61,16 @@ pub view Stage() {
       }
       <g class="slice" transform={drawing.placement(lab.pose)}>
         <Ring/>
-        for grain in archive.slice.grains { <GrainShape grain={grain}/> }
+        for grain in archive.slice.grains {
+          <GrainShape grain={grain} on.press={@pressed = grain.number}/>
+        }
+        if lab.grain is some(grain) { <Highlight grain={grain}/> }
       </g>
     </svg>
   </div>
 }
 
-view GrainShape(grain: Grain) {
+view GrainShape(grain: Grain, on.press) {
   live shape = drawing.outline(grain.cell.outline, slice_radius)
 
   <path
@@ -37,7 +78,17 @@ view GrainShape(grain: Grain) {
     data-grain={grain.number}
     d={@shape}
     fill="{optics.light(grain.axis, lab.pose).color()}"
+    on.pointerdown={on.press()}
   />
+}
+
+view Highlight(grain: Grain) {
+  live shape = drawing.outline(grain.cell.outline, slice_radius)
+
+  <g class="highlight">
+    <path class="shadow" d={@shape}/>
+    <path d={@shape}/>
+  </g>
 }
 
 // The ring turns with the slice, so its numbers are the plot's bearings.
