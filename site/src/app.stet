@@ -1,4 +1,4 @@
-import ./views/dial { DialControl }
+import ./views/coach { Coach }
 import ./views/stage { Stage }
 
 view Page() {
@@ -8,10 +8,7 @@ view Page() {
     </header>
     <main class="workbench">
       <Stage/>
-      <section class="panel">
-        <DialControl dial={:turn}/>
-        <DialControl dial={:tilt}/>
-      </section>
+      <Coach/>
     </main>
   </div>
 }

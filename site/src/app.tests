@@ -1,11 +1,11 @@
-import test_tabs { css, open_blank_tab, open_tab }
-import ./helpers { black, fill_of, grain, set, stage, text_of }
+import test_tabs { css, open_blank_tab, open_tab, wait }
+import ./helpers { black, fill_of, grain, open_lab, set, stage, text_of }
 
 with test_tabs
 
 // Grain 47 is the largest. Its axis is at bearing 57, and leans by 59.
 test "a grain goes black at each quarter turn, and has the same color at the same pose" {
-  tab = open_tab("/")
+  tab = open_lab()
   expect tab.count(css(".grain")) == 90
   at_first = fill_of(tab, 47)
   for turn in [33, 123, 213, 303] {
@@ -20,14 +20,14 @@ test "a grain goes black at each quarter turn, and has the same color at the sam
 }
 
 test "the slice is drawn turned clockwise, and narrowed by its tilt" {
-  tab = open_tab("/")
+  tab = open_lab()
   set(tab, "Turn", 30)
   set(tab, "Tilt", 45)
   expect tab.attribute(css(".slice"), "transform") == "matrix(0.6124 0.5000 -0.3536 0.8660 0.0 0.0)"
 }
 
 test "the turn wraps round, and the tilt stops at its limit" {
-  tab = open_tab("/")
+  tab = open_lab()
   tab.click("Turn 1° less")
   set(tab, "Tilt", 45)
   tab.click("Tilt 1° more")
@@ -35,7 +35,7 @@ test "the turn wraps round, and the tilt stops at its limit" {
 }
 
 test "dragging round the stage turns it, and doesn't pick the grain that was pressed" {
-  tab = open_tab("/")
+  tab = open_lab()
   tab.point_at(stage(), 0.0, -200.0)
   tab.pointer_down()
   tab.point_at(stage(), 200.0, 0.0)
@@ -48,11 +48,13 @@ test "dragging round the stage turns it, and doesn't pick the grain that was pre
 }
 
 test "a click picks a grain, and levels the stage" {
-  tab = open_tab("/")
+  tab = open_lab()
   set(tab, "Tilt", 20)
   tab.click(grain(47))
   expect tab.attribute(css(".highlight .shadow"), "d") == tab.attribute(grain(47), "d")
-  expect text_of(tab, ".tilt-angle") == "0°"
+  expect text_of(tab, ".grain-name") == "Grain 47"
+  wait(1s)
+  expect tab.attribute(css(".slice"), "transform") == "matrix(1.0000 0.0000 0.0000 1.0000 0.0 0.0)"
 }
 
 test "a second finger doesn't take over a drag, and a canceled touch picks nothing" {

@@ -1,5 +1,12 @@
 // Steps and questions that the page tests share. The page opens on slice 1 of the young ice.
-import test_tabs { BrowserTab, css, wait }
+import test_tabs { BrowserTab, css, open_tab, wait }
+
+// The stage glides for the same time at any frame rate, and a low one makes the tests quick.
+pub fn open_lab() -> BrowserTab {
+  tab = open_tab("/")
+  tab.set_frame_rate(8)
+  tab
+}
 
 pub const black = "#000000ff"
 
@@ -11,7 +18,7 @@ pub fn grain(number: Int) -> Text { css("[data-grain='{number}']") }
 // Moves a slider, and waits for the stage to get there.
 pub fn set(tab: BrowserTab, dial: Str, degrees: Int) {
   tab.type(css("input[aria-label={dial}]"), "{degrees}")
-  wait(600ms)
+  wait(1s)
 }
 
 pub fn fill_of(tab: BrowserTab, number: Int) -> Text {
@@ -19,3 +26,20 @@ pub fn fill_of(tab: BrowserTab, number: Int) -> Text {
 }
 
 pub fn text_of(tab: BrowserTab, selector: Str) -> Text { tab.texts(css(selector)).join(" | ") }
+
+// Clicks one of the coach's buttons, and waits for the stage to follow.
+pub fn answer(tab: BrowserTab, label: Str) {
+  tab.click(label)
+  wait(1s)
+}
+
+// Goes through all four steps, taking the turn to be the right one of the two.
+pub fn measure(tab: BrowserTab, number: Int, turn: Int, tilt: Int, last_answer: Str) {
+  tab.click(grain(number))
+  set(tab, "Turn", turn)
+  answer(tab, "It's dark")
+  answer(tab, "It stays dark")
+  set(tab, "Tilt", tilt)
+  answer(tab, "It's dark")
+  answer(tab, last_answer)
+}

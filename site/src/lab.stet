@@ -1,7 +1,9 @@
 // The state of the bench, and all that a student can do to it.
 import ./archive
 import ./rules/slice { GrainNumber }
-import ./rules/bench { Bench, Dial }
+import ./rules/bench { Answer, Bench, Dial }
+import ./rules/notebook
+import ./rules/reading { Stance }
 import ./rules/pose { Pose }
 
 // The time in which the stage covers about two thirds of a move, in milliseconds.
@@ -9,6 +11,7 @@ const glide_time = 70.0
 
 pub var bench = Bench()
 pub live grain = @bench.grain.map(number => archive.slice.grain(number))
+pub live unmeasured = notebook.unmeasured(archive.readings)
 
 // Where the stage is at this instant, on its way to the bench's settings. The grains' shapes and
 // their light are both drawn from this, so they agree in every frame.
@@ -39,4 +42,25 @@ pub fn pick(number: GrainNumber) { @bench.pick(number) }
 // A stray tap mustn't throw away a measurement that's under way.
 pub fn tap(number: GrainNumber) {
   if @bench.step is :exploring | :darkening and @bench.grain != number { pick(number) }
+}
+
+pub fn pick_at_random() {
+  if not @unmeasured.is_empty() { pick(@unmeasured[Random.below(@unmeasured.size)]) }
+}
+
+pub fn cancel() { @bench.cancel() }
+pub fn go_back() { @bench.go_back() }
+
+pub fn give(answer: Answer) {
+  match answer {
+    :dark => @bench.confirm_dark()
+    :stayed_dark => @bench.answer_test(false)
+    :lit_up => @bench.answer_test(true)
+    :upright => record(:upright)
+    :flat => record(:flat)
+  }
+}
+
+fn record(stance: Stance) {
+  if @bench.finish(stance) is some(reading) { archive.record(reading) }
 }

@@ -17,6 +17,17 @@ pub table Step | can_turn: Bool | can_tilt: Bool {
   deciding     | false          | false
 }
 
+pub type Answer = dark | stayed_dark | lit_up | upright | flat
+
+pub fn Step.answers(self) -> List<Answer> {
+  match self {
+    :exploring => []
+    :darkening | :sloping => [:dark]
+    :testing => [:stayed_dark, :lit_up]
+    :deciding => [:upright, :flat]
+  }
+}
+
 pub table Dial | label: Str | lowest: Int | highest: Int {
   turn         | "Turn"     | 0           | 359
   tilt         | "Tilt"     | -max_tilt   | max_tilt

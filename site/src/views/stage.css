@@ -22,3 +22,5 @@ text { fill: #b4c8d9; font-size: 12px; text-anchor: middle }
 
 .highlight { fill: none; stroke: white; stroke-width: 2.5; stroke-linejoin: round; pointer-events: none }
 .highlight .shadow { stroke: black; stroke-width: 6 }
+
+.measured { fill: white; stroke: black; stroke-width: 1.5; pointer-events: none }

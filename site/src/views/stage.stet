@@ -64,6 +64,9 @@ pub view Stage() {
         for grain in archive.slice.grains {
           <GrainShape grain={grain} on.press={@pressed = grain.number}/>
         }
+        for entry in archive.entries key entry.reading.grain {
+          <Dot grain={archive.slice.grain(entry.reading.grain)}/>
+        }
         if lab.grain is some(grain) { <Highlight grain={grain}/> }
       </g>
     </svg>
@@ -79,6 +82,14 @@ view GrainShape(grain: Grain, on.press) {
     d={@shape}
     fill="{optics.light(grain.axis, lab.pose).color()}"
     on.pointerdown={on.press()}
+  />
+}
+
+view Dot(grain: Grain) {
+  <circle
+    class="measured"
+    r="4"
+    transform="translate({drawing.coordinates(grain.cell.center * slice_radius)})"
   />
 }
 

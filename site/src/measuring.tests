@@ -1,0 +1,70 @@
+// Grain 47's axis is at bearing 57 and leans by 59, so it runs left to right at a turn of 33.
+import test_tabs { css, open_tab, role, wait }
+import ./helpers { answer, grain, measure, open_lab, set, stage, text_of }
+
+with test_tabs
+
+test "a student who does as the coach says sees what it describes, and records the true axis" {
+  tab = open_lab()
+  tab.click(grain(47))
+  set(tab, "Turn", 303)
+  expect text_of(tab, ".level") == "Dark · 0"
+  answer(tab, "It's dark")
+
+  set(tab, "Tilt", 30)
+  expect text_of(tab, ".level").starts_with("Lit")
+  answer(tab, "It lights up")
+
+  expect text_of(tab, ".level").starts_with("Lit")
+  set(tab, "Tilt", 31)
+  expect text_of(tab, ".level") == "Dark · 0"
+  answer(tab, "It's dark")
+
+  expect text_of(tab, ".level").starts_with("Lit")
+  answer(tab, "It shines")
+  expect tab.is_visible("Grain 47 is on the plot, at bearing 57°, lean 59°.")
+}
+
+test "following the axis's other end gives the same answer, and the grain has one dot" {
+  tab = open_lab()
+  measure(tab, 47, 33, 31, "It shines")
+  measure(tab, 47, 213, -31, "It shines")
+  expect tab.is_visible("Grain 47 is on the plot, at bearing 57°, lean 59°.")
+  expect tab.count(css(".measured")) == 1
+}
+
+test "a reload keeps the readings, and drops a measurement that wasn't finished" {
+  tab = open_lab()
+  measure(tab, 27, 76, 8, "It's black")
+  tab.click(grain(47))
+  tab.reload()
+  expect tab.is_visible("Grain 27 is on the plot, at bearing 194°, lean 8°.")
+  expect tab.count(css(".measured")) == 1
+}
+
+test "a double click answers just one step" {
+  tab = open_lab()
+  tab.click(grain(47))
+  answer(tab, "It's dark")
+  answer(tab, "It stays dark")
+  tab.click("Back")
+  tab.click("Back")
+  tab.double_click("It's dark")
+  expect text_of(tab, ".instruction h2") == "Which of two directions?"
+}
+
+test "in the tilt test, a tap on another grain is ignored, and a drag tilts without turning" {
+  tab = open_lab()
+  tab.click(grain(47))
+  answer(tab, "It's dark")
+  tab.click(grain(25))
+  expect text_of(tab, ".grain-name") == "Grain 47"
+  tab.point_at(stage(), 0.0, -100.0)
+  tab.pointer_down()
+  tab.point_at(stage(), 155.0, -100.0)
+  tab.pointer_up()
+  expect text_of(tab, ".tilt-angle") == "35°"
+  tab.click("Cancel")
+  expect text_of(tab, ".dial output") == "0° | 0°"
+  expect tab.count(css(".measured")) == 0
+}

@@ -1,0 +1,21 @@
+.coach { grid-area: coach; outline: none }
+p { color: #c5d5e2; line-height: 1.5 }
+p strong { color: white }
+
+header { display: flex; gap: 0.6rem; align-items: center; margin-block: -0.3rem -0.45rem }
+header .muted { flex: 1; text-align: end }
+
+.progress { display: flex; gap: 4px }
+.progress span { flex: 1; height: 4px; border-radius: 2px; background: var(--edge); transition: background 0.3s }
+.progress .reached { background: var(--ice) }
+
+.instruction { display: grid; gap: 0.4rem; align-content: start }
+
+.answers { display: flex; gap: 0.5rem }
+.answers button { flex: 1; min-height: 2.6rem; font-weight: 600 }
+
+/* The two answers have the colors of the two choices that are drawn on the slice and the plot. */
+.answers .second { background: var(--amber); color: #2a1a00 }
+.answers .second:hover { background: #ffd48f }
+
+footer { display: flex; justify-content: space-between; margin: -0.3rem -0.4rem -0.4rem }

@@ -1,0 +1,85 @@
+// The panel that leads a student through each measurement.
+import icons { Icon }
+import ../archive
+import ../lab
+import ../rules/bench { Step }
+import ../rules/slice { Grain }
+import ./dial { DialControl }
+import ./meter { Meter }
+import ./wording
+
+pub view Coach() {
+  <section class="panel coach" aria-label="Measurement" tabindex="-1">
+    if lab.grain is some(grain) { <Measuring grain={grain}/> } else { <Exploring/> }
+  </section>
+}
+
+view Exploring() {
+  if archive.readings.last() is some(reading) {
+    <h2>"Pick your next grain"</h2>
+    <p role="status">
+      "Grain {reading.grain} is on the plot, at {wording.direction(reading.axis())}."
+    </p>
+    <p>"Click any grain. If it has a dot, your new reading will replace the old one."</p>
+  } else {
+    <h2>"Which way do the crystals point?"</h2>
+    <p>
+      "Each patch is one grain of ice, seen between two crossed filters. "
+      <strong>"Drag the slice round,"</strong>
+      " and watch each grain go black as its hidden axis lines up with a filter."
+    </p>
+    <p>"Then " <strong>"click a grain"</strong> " to find that axis."</p>
+  }
+  <DialControl dial={:turn}/>
+  <DialControl dial={:tilt}/>
+  <button
+    disabled={lab.unmeasured.is_empty()}
+    on.click={if is_single(event) { lab.pick_at_random() }}
+  >
+    <Icon name={icons.dices}/>"Pick one at random"
+  </button>
+}
+
+view Measuring(grain: Grain) {
+  live step = lab.bench.step
+
+  <header>
+    <strong class="grain-name">"Grain {grain.number}"</strong>
+    <span class="muted">"Step {Int(@step)} of 4"</span>
+    <button class="icon ghost small" aria-label="Cancel" on.click={lab.cancel()}>
+      <Icon name={icons.x}/>
+    </button>
+  </header>
+  <div class="progress" aria-hidden="true">
+    for number in 1..=4 { <span class.reached={number <= Int(@step)}></span> }
+  </div>
+  <div class="instruction" aria-live="polite">
+    <h2>{wording.title(@step)}</h2>
+    <p>{wording.instruction(@step)}</p>
+  </div>
+  <Meter grain={grain}/>
+  if @step != :deciding { <DialControl dial={lab.bench.main_dial()}/> }
+  <Answers step={@step}/>
+  <footer>
+    <button class="ghost small" on.click={lab.go_back()}>
+      <Icon name={icons.arrow_left}/>"Back"
+    </button>
+  </footer>
+}
+
+view Answers(step: Step) {
+  <div class="answers">
+    for answer in step.answers() key answer.name {
+      <button
+        class="primary"
+        class.second={answer is :lit_up | :flat}
+        on.click={if is_single(event) { lab.give(answer) }}
+      >
+        {wording.label(answer)}
+      </button>
+    }
+  </div>
+}
+
+// Each step's buttons appear where the last one's were, so a double click would answer both.
+fn is_single(event: PointerEvent) -> Bool { event.click_count <= 1 }
