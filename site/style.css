@@ -5,6 +5,7 @@
 /* The page is always dark, as the cold room would be, so that a dim grain can be told from a black one. */
 :root {
   color-scheme: dark;
+  --font-size: 15px;
   --font-heading: "Iowan Old Style", "Palatino Linotype", Palatino, Georgia, "Liberation Serif", serif;
   --radius: 10px;
   --night: #08121c;
@@ -33,7 +34,8 @@
   background: var(--panel);
 }
 
-.panel h2 { font-size: 1.4rem; line-height: 1.15 }
+h1, h2 { font-family: var(--font-heading) }
+.panel h2 { font-size: 1.45rem; line-height: 1.15 }
 
 .masthead {
   display: flex;

@@ -1,4 +1,5 @@
 import ./views/coach { Coach }
+import ./views/record { Record }
 import ./views/stage { Stage }
 
 view Page() {
@@ -9,6 +10,7 @@ view Page() {
     <main class="workbench">
       <Stage/>
       <Coach/>
+      <Record/>
     </main>
   </div>
 }

@@ -1,5 +1,5 @@
 import test_tabs { css, open_blank_tab, open_tab, wait }
-import ./helpers { black, fill_of, grain, open_lab, set, stage, text_of }
+import ./helpers { black, fill_of, grain, open_lab, set, eyepiece, text_of }
 
 with test_tabs
 
@@ -36,13 +36,13 @@ test "the turn wraps round, and the tilt stops at its limit" {
 
 test "dragging round the stage turns it, and doesn't pick the grain that was pressed" {
   tab = open_lab()
-  tab.point_at(stage(), 0.0, -200.0)
+  tab.point_at(eyepiece(), 0.0, -200.0)
   tab.pointer_down()
-  tab.point_at(stage(), 200.0, 0.0)
+  tab.point_at(eyepiece(), 200.0, 0.0)
   expect text_of(tab, ".turn-angle") == "90°"
-  tab.point_at(stage(), -200.0, 0.0)
+  tab.point_at(eyepiece(), -200.0, 0.0)
   tab.pointer_up()
-  tab.point_at(stage(), 0.0, 200.0)
+  tab.point_at(eyepiece(), 0.0, 200.0)
   expect text_of(tab, ".turn-angle") == "270°"
   expect tab.count(css(".highlight")) == 0
 }
@@ -61,9 +61,9 @@ test "a second finger doesn't take over a drag, and a canceled touch picks nothi
   tab = open_blank_tab()
   tab.add_touch_screen()
   tab.visit("/")
-  tab.finger_down(stage(), 0.0, -200.0)
-  tab.finger_down(stage(), -200.0, 0.0, finger: 2)
-  tab.finger_move(stage(), 0.0, 200.0, finger: 2)
+  tab.finger_down(eyepiece(), 0.0, -200.0)
+  tab.finger_down(eyepiece(), -200.0, 0.0, finger: 2)
+  tab.finger_move(eyepiece(), 0.0, 200.0, finger: 2)
   tab.finger_up(finger: 2)
   expect text_of(tab, ".turn-angle") == "0°"
   tab.cancel_touch()

@@ -16,3 +16,5 @@ pub live readings = @saved.value.readings
 pub live entries = notebook.summarize(@readings)
 
 pub fn record(reading: Reading) { @saved.change(it => it.readings.push(reading)) }
+
+pub fn undo() { @saved.change(it => _ = it.readings.pop()) }

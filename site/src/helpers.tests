@@ -11,7 +11,7 @@ pub fn open_lab() -> BrowserTab {
 pub const black = "#000000ff"
 
 // Its coordinates run from -310 to 310, with y pointing down.
-pub fn stage() -> Text { css(".stage svg") }
+pub fn eyepiece() -> Text { css(".stage svg") }
 
 pub fn grain(number: Int) -> Text { css("[data-grain='{number}']") }
 
@@ -42,4 +42,8 @@ pub fn measure(tab: BrowserTab, number: Int, turn: Int, tilt: Int, last_answer: 
   set(tab, "Tilt", tilt)
   answer(tab, "It's dark")
   answer(tab, last_answer)
+}
+
+pub fn place_of(tab: BrowserTab, selector: Str) -> Text {
+  tab.attribute(css(selector), "transform") else panic("it has no transform")
 }

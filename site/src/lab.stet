@@ -17,11 +17,17 @@ pub live unmeasured = notebook.unmeasured(archive.readings)
 // their light are both drawn from this, so they agree in every frame.
 pub var pose = Pose {}
 
-task glide {
-  run while @pose != @bench.pose()
+task follow_bench {
+  restart on @bench.pose()
+
+  glide()
+}
+
+action glide() {
+  skip if running
 
   var elapsed = 16.0, last_frame = await Window.next_frame()
-  loop {
+  while @pose != @bench.pose() {
     is_instant = Window.matches_media("(prefers-reduced-motion: reduce)")
     share = if is_instant { 1.0 } else { 1.0 - (-elapsed / glide_time).exp() }
     @pose = @pose.eased_toward(@bench.pose(), share)

@@ -1,6 +1,6 @@
 // Grain 47's axis is at bearing 57 and leans by 59, so it runs left to right at a turn of 33.
 import test_tabs { css, open_tab, role, wait }
-import ./helpers { answer, grain, measure, open_lab, set, stage, text_of }
+import ./helpers { answer, grain, measure, open_lab, place_of, set, eyepiece, text_of }
 
 with test_tabs
 
@@ -59,12 +59,49 @@ test "in the tilt test, a tap on another grain is ignored, and a drag tilts with
   answer(tab, "It's dark")
   tab.click(grain(25))
   expect text_of(tab, ".grain-name") == "Grain 47"
-  tab.point_at(stage(), 0.0, -100.0)
+  tab.point_at(eyepiece(), 0.0, -100.0)
   tab.pointer_down()
-  tab.point_at(stage(), 155.0, -100.0)
+  tab.point_at(eyepiece(), 155.0, -100.0)
   tab.pointer_up()
   expect text_of(tab, ".tilt-angle") == "35°"
   tab.click("Cancel")
   expect text_of(tab, ".dial output") == "0° | 0°"
   expect tab.count(css(".measured")) == 0
+}
+
+// A lean of 59° is 100·√2·sin 29.5° = 69.6 from the plot's middle, and one of 31° is 37.8.
+test "the plot shows the two lines, then the two candidates, and a click records one" {
+  tab = open_lab()
+  tab.click(grain(47))
+  set(tab, "Turn", 33)
+  answer(tab, "It's dark")
+  expect tab.attribute(css(".choice.across"), "d") == "M83.9 -54.5L-83.9 54.5"
+  expect tab.attribute(css(".choice.along"), "d") == "M54.5 83.9L-54.5 -83.9"
+  expect place_of(tab, ".highlight .across").ends_with("rotate(57)")
+  expect place_of(tab, ".highlight .along").ends_with("rotate(147)")
+
+  answer(tab, "It stays dark")
+  set(tab, "Tilt", 31)
+  expect place_of(tab, ".candidate.upright") == "translate(-31.7 20.6)"
+  expect place_of(tab, ".candidate.flat") == "translate(58.4 -37.9)"
+  tab.click(css(".candidate.flat"))
+  expect text_of(tab, ".count") == "0 grains"
+
+  answer(tab, "It's dark")
+  tab.click(css(".candidate.flat"))
+  expect place_of(tab, ".recorded") == "translate(58.4 -37.9)"
+  expect text_of(tab, ".count") == "1 grain"
+}
+
+test "a second reading moves the grain's dot, and Undo brings the first one back" {
+  tab = open_lab()
+  expect tab.is_disabled("Undo last reading")
+  measure(tab, 47, 33, 31, "It shines")
+  measure(tab, 47, 33, 31, "It's black")
+  expect place_of(tab, ".recorded") == "translate(-31.7 20.6)"
+  expect text_of(tab, ".count") == "1 grain"
+  tab.click("Undo last reading")
+  expect place_of(tab, ".recorded") == "translate(58.4 -37.9)"
+  tab.click("Undo last reading")
+  expect tab.count(css(".recorded")) == 0
 }

@@ -4,7 +4,7 @@
   width: min(100%, max(20rem, 100dvh - 7.5rem));
 }
 
-svg { display: block; width: 100%; user-select: none; touch-action: none; cursor: grab }
+svg { display: block; width: 100%; overflow: visible; user-select: none; touch-action: none; cursor: grab }
 svg:active { cursor: grabbing }
 :is(.testing, .sloping) svg { cursor: ew-resize }
 .deciding svg { cursor: default }
@@ -22,5 +22,9 @@ text { fill: #b4c8d9; font-size: 12px; text-anchor: middle }
 
 .highlight { fill: none; stroke: white; stroke-width: 2.5; stroke-linejoin: round; pointer-events: none }
 .highlight .shadow { stroke: black; stroke-width: 6 }
+.needle { stroke-width: 4; stroke-linecap: round }
+.highlight .needle.shadow { stroke-width: 9 }
+.across { stroke: var(--ice) }
+.along { stroke: var(--amber) }
 
 .measured { fill: white; stroke: black; stroke-width: 1.5; pointer-events: none }

@@ -2,6 +2,7 @@
 import ../archive
 import ../lab
 import ../rules/optics
+import ../rules/reading
 import ../rules/slice { Grain, GrainNumber }
 import ../rules/vector
 import ./drawing
@@ -95,10 +96,33 @@ view Dot(grain: Grain) {
 
 view Highlight(grain: Grain) {
   live shape = drawing.outline(grain.cell.outline, slice_radius)
+  live across = reading.bearing_across(lab.bench.turn)
 
   <g class="highlight">
     <path class="shadow" d={@shape}/>
     <path d={@shape}/>
+    match lab.bench.step {
+      :exploring | :darkening => {}
+      :testing => {
+        <Needle grain={grain} bearing={@across} class="across"/>
+        <Needle grain={grain} bearing={@across + 90} class="along"/>
+      }
+      :sloping | :deciding => <Needle grain={grain} bearing={@across}/>
+    }
+  </g>
+}
+
+// A line through a grain, with a gap in it so that the grain's own light isn't hidden.
+view Needle(grain: Grain, bearing: Int, ...g) {
+  live reach =
+    grain.cell.outline.map(corner => (corner - grain.cell.center).length()).max() else 0.0
+  live gap = @reach * slice_radius + 4.0
+  live shape = "M0 {@gap} v42 M0 {-@gap} v-42"
+  live middle = drawing.coordinates(grain.cell.center * slice_radius)
+
+  <g transform="translate({@middle}) rotate({bearing})" ...>
+    <path class="needle shadow" d={@shape}/>
+    <path class="needle" d={@shape}/>
   </g>
 }
 

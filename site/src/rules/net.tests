@@ -1,0 +1,25 @@
+import ./axis { Bearing, Lean }
+
+fn is_at(found: Vector, x: F64, y: F64) -> Bool { (found - Vector { x, y }).length() < 0.001 }
+
+expect is_at(point(Axis(0, 0)), 0.0, 0.0)
+expect is_at(point(Axis(90, 90)), 1.0, 0.0)
+
+// Half of a dome's area is within 60° of its top.
+expect is_at(point(Axis(180, 60)), 0.0, -0.7071)
+
+test "the way between two nearly flat axes goes over the rim, and not across the plot" {
+  [leaving, arriving] = route(Axis(90, 85), Axis(270, 80)) else panic("it isn't in two pieces")
+  expect leaving.all(step => step.x > 0.95) and arriving.all(step => step.x < -0.9)
+  expect is_at(leaving[arc_steps], 1.0, 0.0) and is_at(arriving[0], -1.0, 0.0)
+}
+
+test "a route starts at its axis, and never leaves the plot" (
+  bearings: (Bearing, Bearing),
+  leans: (Lean, Lean),
+) {
+  from = Axis(bearings.0, leans.0)
+  pieces = route(from, Axis(bearings.1, leans.1))
+  expect is_at(pieces[0][0], point(from).x, point(from).y)
+  expect pieces.all(piece => piece.all(step => step.length() < 1.000001))
+}

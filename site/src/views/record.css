@@ -1,0 +1,16 @@
+.record { grid-area: plot; gap: 0.6rem }
+header { display: flex; align-items: baseline; justify-content: space-between }
+p { font-size: 0.85rem; line-height: 1.4 }
+
+.recorded { fill: #e8f3fa; stroke: var(--well); stroke-width: 0.8 }
+.latest { animation: land 0.9s ease-out }
+
+.choice { stroke: #c5d5e2; stroke-width: 1.4; stroke-dasharray: 4 3 }
+.across, .upright { stroke: var(--ice); color: var(--ice) }
+.along, .flat { stroke: var(--amber); color: var(--amber) }
+.candidate { fill: var(--well); stroke-width: 1.6 }
+.candidate.open { fill: currentColor; cursor: pointer }
+
+@keyframes land {
+  from { stroke: white; stroke-width: 24; stroke-opacity: 0.6 }
+}

@@ -1,0 +1,64 @@
+// The student's own plot, which also shows the choices that are open in a measurement.
+import icons { Icon }
+import ../archive
+import ../lab
+import ../rules/bench { Answer }
+import ../rules/reading { Stance }
+import ./plot { Plot }
+
+pub view Record() {
+  live count = archive.entries.size
+
+  <section class="panel record" aria-label="Your plot">
+    <header>
+      <h2>"Your plot"</h2>
+      <span class="count muted">{@count.with_noun("grain", "grains")}</span>
+    </header>
+    <Plot label="Your plot of axes">
+      for entry in archive.entries key entry.reading.grain {
+        <circle
+          class="recorded"
+          class.latest={archive.readings.last() == entry.reading}
+          r="3.2"
+          transform={plot.placement(entry.reading.axis())}
+        />
+      }
+      <Choices/>
+    </Plot>
+    <p class="muted">
+      "Each dot is one axis, seen from above: upright in the middle, and lying flat at the rim."
+    </p>
+    <button class="ghost small" disabled={@count == 0} on.click={archive.undo()}>
+      <Icon name={icons.undo_2}/>"Undo last reading"
+    </button>
+  </section>
+}
+
+view Choices() {
+  live across = reading.bearing_across(lab.bench.turn)
+
+  match lab.bench.step {
+    :exploring | :darkening => {}
+    :testing => {
+      <path class="choice across" d={plot.diameter(@across)}/>
+      <path class="choice along" d={plot.diameter(@across + 90)}/>
+    }
+    :sloping | :deciding => {
+      <path class="choice" d={plot.diameter(@across)}/>
+      <Candidate stance={:upright} answer={:upright}/>
+      <Candidate stance={:flat} answer={:flat}/>
+    }
+  }
+}
+
+// In the last step, a click on one of the two candidates records it, as the coach's buttons do.
+view Candidate(stance: Stance, answer: Answer) {
+  <circle
+    class="candidate {stance.name}"
+    class.open={lab.bench.step == :deciding}
+    role="presentation"
+    r="6"
+    transform={plot.placement(reading.axis_at(lab.bench.turn, lab.bench.tilt, stance))}
+    on.click={lab.give(answer)}
+  />
+}
