@@ -5,6 +5,7 @@ import ./rules/bench { Answer, Bench, Dial }
 import ./rules/notebook
 import ./rules/reading { Stance }
 import ./rules/pose { Pose }
+import ./rules/trace
 
 // The time in which the stage covers about two thirds of a move, in milliseconds.
 const glide_time = 70.0
@@ -16,6 +17,9 @@ pub live unmeasured = notebook.unmeasured(archive.readings)
 // Where the stage is at this instant, on its way to the bench's settings. The grains' shapes and
 // their light are both drawn from this, so they agree in every frame.
 pub var pose = Pose {}
+
+// The settings of this step's dial that the student has tried.
+pub var swept = Set<Int>()
 
 task follow_bench {
   restart on @bench.pose()
@@ -38,7 +42,16 @@ action glide() {
 }
 
 pub fn set(dial: Dial, degrees: Int) {
+  from = @bench.setting(dial)
   if dial == :turn { @bench.turn_to(degrees) } else { @bench.tilt_to(degrees) }
+  if dial != @bench.main_dial() { return }
+  for setting in trace.passed(dial, from, @bench.setting(dial)) { @swept.add(setting) }
+}
+
+task clear_trace {
+  restart on @bench.step, @bench.grain
+
+  @swept = Set<Int>()
 }
 
 pub fn nudge(dial: Dial, degrees: Int) { set(dial, @bench.setting(dial) + degrees) }

@@ -105,3 +105,19 @@ test "a second reading moves the grain's dot, and Undo brings the first one back
   tab.click("Undo last reading")
   expect tab.count(css(".recorded")) == 0
 }
+
+test "the trace shows the meter's level at just the settings that were tried in this step" {
+  tab = open_lab()
+  tab.click(grain(47))
+  set(tab, "Turn", 40)
+  set(tab, "Turn", 20)
+  expect tab.count(css("[data-setting]")) == 41
+  expect tab.attribute(css("[data-setting='33']"), "d") == "M33 4V0"
+  (_, level) = text_of(tab, ".level").cut_last(' ')
+  expect tab.attribute(css("[data-setting='20']"), "d") == "M20 4V-{level else ""}"
+
+  answer(tab, "It's dark")
+  expect tab.count(css("[data-setting]")) == 0
+  set(tab, "Tilt", -10)
+  expect tab.count(css("[data-setting]")) == 11
+}

@@ -70,10 +70,6 @@ pub fn Bench.tilt_to(edit self, degrees: Int) {
   if @step == :testing { @test_tilt = max(@test_tilt, @tilt.abs()) }
 }
 
-pub fn Bench.is_free(self, dial: Dial) -> Bool {
-  if dial == :turn { @step.can_turn } else { @step.can_tilt }
-}
-
 pub fn Bench.setting(self, dial: Dial) -> Int {
   if dial == :turn { @turn } else { @tilt }
 }

@@ -1,4 +1,4 @@
-.dial { display: grid; gap: 0.35rem; min-width: 0; padding: 0; border: 0 }
+.dial { display: grid; gap: 0.35rem }
 .readout { display: flex; gap: 0.25rem; align-items: center }
 .readout span { flex: 1; font-weight: 600 }
 output { width: 3.2rem; font-variant-numeric: tabular-nums; text-align: center }

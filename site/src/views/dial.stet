@@ -1,4 +1,5 @@
 import icons { Icon }
+import ./trace_chart { TraceChart }
 import ../lab
 import ../rules/bench { Dial }
 
@@ -6,13 +7,14 @@ import ../rules/bench { Dial }
 pub view DialControl(dial: Dial) {
   live setting = lab.bench.setting(dial)
 
-  <fieldset class="dial" disabled={not lab.bench.is_free(dial)}>
+  <div class="dial">
     <div class="readout">
       <span>{dial.label}</span>
       <Nudge dial={dial} degrees={-1}/>
       <output class="{dial.name}-angle">"{@setting}°"</output>
       <Nudge dial={dial} degrees={1}/>
     </div>
+    if lab.grain is some(grain) { <TraceChart grain={grain} dial={dial}/> }
     <input
       type="range"
       aria-label={dial.label}
@@ -21,7 +23,7 @@ pub view DialControl(dial: Dial) {
       value={@setting}
       on.input={lab.set(dial, value)}
     />
-  </fieldset>
+  </div>
 }
 
 view Nudge(dial: Dial, degrees: Int) {
