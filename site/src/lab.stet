@@ -6,6 +6,7 @@ import ./rules/notebook
 import ./rules/reading { Stance }
 import ./rules/pose { Pose }
 import ./rules/trace
+import ./rules/tutor { Advice }
 
 // The time in which the stage covers about two thirds of a move, in milliseconds.
 const glide_time = 70.0
@@ -20,6 +21,9 @@ pub var pose = Pose {}
 
 // The settings of this step's dial that the student has tried.
 pub var swept = Set<Int>()
+
+// What the tutor has said about this step, until the student moves the stage.
+pub var advice: Advice? = none
 
 task follow_bench {
   restart on @bench.pose()
@@ -42,16 +46,22 @@ action glide() {
 }
 
 pub fn set(dial: Dial, degrees: Int) {
+  dismiss_tutor()
+  move(dial, degrees)
+}
+
+fn move(dial: Dial, degrees: Int) {
   from = @bench.setting(dial)
   if dial == :turn { @bench.turn_to(degrees) } else { @bench.tilt_to(degrees) }
   if dial != @bench.main_dial() { return }
   for setting in trace.passed(dial, from, @bench.setting(dial)) { @swept.add(setting) }
 }
 
-task clear_trace {
+task begin_step {
   restart on @bench.step, @bench.grain
 
   @swept = Set<Int>()
+  dismiss_tutor()
 }
 
 pub fn nudge(dial: Dial, degrees: Int) { set(dial, @bench.setting(dial) + degrees) }
@@ -82,4 +92,27 @@ pub fn give(answer: Answer) {
 
 fn record(stance: Stance) {
   if @bench.finish(stance) is some(reading) { archive.record(reading) }
+}
+
+// The tutor does this step's moving, slowly enough to watch, and leaves the answer to the student.
+pub action show_me() {
+  skip if running
+
+  picked = @grain else return
+  @bench.note_help()
+  given = tutor.advise(@bench, picked.axis)
+  if given is :move_and_answer(goal, _) {
+    dial = @bench.main_dial()
+    for setting in trace.passed(dial, @bench.setting(dial), goal) {
+      move(dial, setting)
+      await sleep(25ms)
+    }
+  }
+
+  @advice = given
+}
+
+fn dismiss_tutor() {
+  show_me.stop()
+  @advice = none
 }

@@ -13,6 +13,9 @@ const thickness = 700_000.0
 // What the light meter shows, from black to the lamp's full light.
 pub type Level = Int where 0 <= it <= 100
 
+// A grain counts as dark up to this level, which is about a degree from black.
+pub const dark_level = 3
+
 pub fn light(axis: Axis, pose: Pose) -> Light {
   seen = pose.carry(axis.upper_end())
 

@@ -19,3 +19,6 @@ header .muted { flex: 1; text-align: end }
 .answers .second:hover { background: #ffd48f }
 
 footer { display: flex; justify-content: space-between; margin: -0.3rem -0.4rem -0.4rem }
+
+.advice:empty { position: absolute }
+.advice p { padding: 0.6rem 0.8rem; border-radius: var(--radius); background: #17364a; color: white }

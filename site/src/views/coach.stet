@@ -64,7 +64,13 @@ view Measuring(grain: Grain) {
     <button class="ghost small" on.click={lab.go_back()}>
       <Icon name={icons.arrow_left}/>"Back"
     </button>
+    <button class="ghost small" disabled={lab.show_me.running} on.click={lab.show_me()}>
+      <Icon name={icons.lightbulb}/>"Show me"
+    </button>
   </footer>
+  <div class="advice" role="status">
+    if lab.advice is some(advice) { <p>{wording.advice(advice)}</p> }
+  </div>
 }
 
 view Answers(step: Step) {

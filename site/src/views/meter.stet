@@ -5,11 +5,8 @@ import ../rules/slice { Grain }
 // Shows the picked grain's light, since a dim grain is hard to tell from a black one by eye.
 pub view Meter(grain: Grain) {
   live level = optics.level(grain.axis, lab.pose)
-  live word = match @level {
-    0..=3 => "Dark"
-    4..=14 => "Dim"
-    else => "Lit"
-  }
+  live is_dark = @level <= optics.dark_level
+  live word = if @is_dark { "Dark" } else if @level < 15 { "Dim" } else { "Lit" }
 
   <div class="meter">
     <span
@@ -17,7 +14,7 @@ pub view Meter(grain: Grain) {
       style.background-color="{optics.light(grain.axis, lab.pose).color()}"
     ></span>
     <span class="name">"Light meter"</span>
-    <span class="level" class.is-dark={@word == "Dark"}>"{@word} · {@level}"</span>
+    <span class="level" class.is-dark={@is_dark}>"{@word} · {@level}"</span>
     <span class="bar" role="meter" aria-label="Light meter" aria-valuenow={@level}>
       <span style.width="{@level}%"></span>
     </span>

@@ -1,6 +1,7 @@
 // What the coach says.
 import ../rules/axis { Axis }
 import ../rules/bench { Answer, Step }
+import ../rules/tutor { Advice }
 
 pub fn direction(axis: Axis) -> Text { "bearing {axis.bearing}°, lean {axis.lean}°" }
 
@@ -28,4 +29,21 @@ pub table label(answer: Answer) -> Str {
   :lit_up      => "It lights up"
   :upright     => "It's black"
   :flat        => "It shines"
+}
+
+pub fn advice(given: Advice) -> Text {
+  match given {
+    :move_and_answer(_, answer) => "{observation(answer)} Press “{label(answer)}”."
+    :not_dark_when_level => "The grain isn't dark when the stage is level. Go back to step 1."
+    :wrong_direction => "You're a quarter turn from the right direction. Go back to step 2."
+    :not_dark_when_nodded => "The grain wasn't dark at this tilt. Go back to step 3."
+  }
+}
+
+table observation(answer: Answer) -> Str {
+  :dark        => "This is as dark as it gets."
+  :stayed_dark => "Tilting hardly lights it, so the axis is on the blue line."
+  :lit_up      => "Tilting lets light through, so the axis is on the amber line."
+  :upright     => "It's still black, so you're looking down its axis."
+  :flat        => "It shines, so its axis lies across your view."
 }

@@ -1,0 +1,73 @@
+import ./axis { Bearing }
+import ./core { flattest_lean }
+import ./marking
+import ./reading { Reading }
+
+fn bench_at(turn: Int) -> Bench {
+  var bench = Bench()
+  bench.pick(1)
+  bench.turn_to(turn)
+  bench
+}
+
+// Moves the dial as the tutor says, and returns the answer that it recommends.
+fn follow(edit bench: Bench, axis: Axis) -> Answer {
+  :move_and_answer(setting, answer) = advise(bench, axis) else panic("the tutor says to go back")
+  if bench.main_dial() == :turn { bench.turn_to(setting) } else { bench.tilt_to(setting) }
+  answer
+}
+
+fn finish(edit bench: Bench, axis: Axis) -> Reading {
+  _ = follow(edit bench, axis)
+  bench.confirm_dark()
+  stance = if follow(edit bench, axis) == :upright { reading.Stance.upright } else { :flat }
+  bench.finish(stance) else panic("nothing was recorded")
+}
+
+test "the four steps find an axis of any lean from its light alone" {
+  for lean in 0..=flattest_lean {
+    // These bearings and turns reach each of the four dark positions.
+    for (bearing, turn) in [(7, 0), (100, 0), (199, 10), (300, 350)] {
+      truth = Axis(bearing, lean)
+      var bench = bench_at(turn)
+      _ = follow(edit bench, truth)
+      bench.confirm_dark()
+      lit_up = follow(edit bench, truth) == :lit_up
+      bench.answer_test(lit_up)
+      expect finish(edit bench, truth).axis().angle_to(truth) <= if lean <= 1 { 1 } else { 0 }
+    }
+  }
+}
+
+test "in the tilt test, the meter says Dark throughout only for the right direction" {
+  for lean in 2..=flattest_lean {
+    expect brightest_tilt(Axis(90, lean), 0.0).0 == 0
+    expect brightest_tilt(Axis(0, lean), 0.0).0 > optics.dark_level
+  }
+}
+
+test "careful work after a wrong answer to the tilt test is marked as a quarter turn out" {
+  for lean in 6..=flattest_lean {
+    truth = Axis(40, lean)
+    var bench = bench_at(320)
+    bench.confirm_dark()
+    bench.answer_test(false)
+    expect advise(bench, truth) == :wrong_direction
+    bench.tilt_to(darkest(bench, truth))
+    bench.confirm_dark()
+    taken = bench.finish(:flat) else panic("nothing was recorded")
+    expect marking.judge(taken, truth) == :quarter_turn
+  }
+}
+
+test "the tutor sends a student back to a step that they left too soon" {
+  var bench = bench_at(20)
+  bench.confirm_dark()
+  expect advise(bench, Axis(90, 60)) == :not_dark_when_level
+
+  bench = bench_at(0)
+  bench.confirm_dark()
+  bench.answer_test(false)
+  bench.confirm_dark()
+  expect advise(bench, Axis(90, 60)) == :not_dark_when_nodded
+}

@@ -1,0 +1,45 @@
+import test_tabs { BrowserTab, wait }
+import ./helpers { answer, grain, open_lab, set, text_of }
+
+with test_tabs
+
+fn ask(tab: BrowserTab) -> Text {
+  tab.click("Show me")
+  wait(3s)
+  text_of(tab, ".advice")
+}
+
+test "Show me leads through every step to the true axis" {
+  tab = open_lab()
+  tab.click(grain(36))
+  for label in ["It's dark", "It lights up", "It's dark", "It shines"] {
+    expect ask(tab).ends_with("Press “{label}”.")
+    answer(tab, label)
+  }
+
+  expect tab.is_visible("Grain 36 is on the plot, at bearing 1°, lean 51°.")
+}
+
+test "the tutor lets go of the stage once the student moves it, or moves on" {
+  tab = open_lab()
+  tab.click(grain(47))
+  tab.click("Show me")
+  wait(200ms)
+  set(tab, "Turn", 200)
+  expect text_of(tab, ".turn-angle") == "200°"
+
+  tab.click("Show me")
+  tab.click("Cancel")
+  stopped_at = text_of(tab, ".turn-angle")
+  wait(3s)
+  expect text_of(tab, ".turn-angle") == stopped_at and stopped_at != "213°"
+}
+
+test "advice about one step isn't left on show in another" {
+  tab = open_lab()
+  tab.click(grain(47))
+  answer(tab, "It's dark")
+  expect ask(tab) == "The grain isn't dark when the stage is level. Go back to step 1."
+  tab.click("Back")
+  expect text_of(tab, ".advice") == ""
+}
