@@ -48,6 +48,26 @@ h1, h2 { font-family: var(--font-heading) }
 
 .masthead h1 { display: flex; gap: 0.6rem; align-items: center; font-size: 1.5rem }
 
+/* Each verdict has one color, wherever it's shown. */
+.on_target { --verdict: #74e0b4 }
+.quarter_turn { --verdict: #ff7d9c }
+.wrong_stance { --verdict: #c4a5ff }
+.off_target { --verdict: var(--amber) }
+
+.legend {
+  display: flex;
+  flex-wrap: wrap;
+  gap: 0.2rem 1rem;
+  justify-content: center;
+  padding: 0;
+  color: var(--faint);
+  font-size: 0.85rem;
+}
+
+.legend li { display: flex; gap: 0.4rem; align-items: center; margin: 0 }
+.key { width: 0.6rem; height: 0.6rem; border-radius: 50%; background: var(--verdict, #e8f3fa) }
+.key.hollow { width: 0.8rem; height: 0.8rem; border: 1.5px solid #e8f3fa; background: none }
+
 .workbench {
   display: grid;
   grid-template: "coach stage plot" auto / 21rem minmax(0, 1fr) 19rem;

@@ -1,4 +1,7 @@
+import widgets/tabs
+import ./screens { Screen }
 import ./views/coach { Coach }
+import ./views/debrief { Debrief }
 import ./views/record { Record }
 import ./views/stage { Stage }
 
@@ -6,11 +9,23 @@ view Page() {
   <div class="lab dark">
     <header class="masthead">
       <h1><img src="/icon.svg" alt="" width="28" height="28"/>"Ice Fabric Lab"</h1>
+      <tabs.Tabs
+        id="screens"
+        aria-label="Screens"
+        items={Screen.all}
+        selected={screens.current}
+        on.select={screens.open(value)}
+      >
+        view label(screen) { {screen.label} }
+      </tabs.Tabs>
     </header>
-    <main class="workbench">
-      <Stage/>
-      <Coach/>
-      <Record/>
+    <main>
+      <tabs.Panel id="screens">
+        match screens.current {
+          :bench => <div class="workbench"><Stage/><Coach/><Record/></div>
+          :debrief => <Debrief/>
+        }
+      </tabs.Panel>
     </main>
   </div>
 }

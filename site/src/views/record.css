@@ -1,6 +1,7 @@
 .record { grid-area: plot; gap: 0.6rem }
 header { display: flex; align-items: baseline; justify-content: space-between }
 p { font-size: 0.85rem; line-height: 1.4 }
+.goal { padding-top: 0.6rem; border-top: 1px solid var(--edge); font-size: 0.85rem; font-weight: 400 }
 
 .recorded { fill: #e8f3fa; stroke: var(--well); stroke-width: 0.8 }
 .latest { animation: land 0.9s ease-out }

@@ -4,7 +4,11 @@ import ../archive
 import ../lab
 import ../rules/bench { Answer }
 import ../rules/reading { Stance }
+import ../screens
 import ./plot { Plot }
+
+// Enough grains for a pattern, or a preference, to begin to show.
+const goal = 12
 
 pub view Record() {
   live count = archive.entries.size
@@ -28,6 +32,19 @@ pub view Record() {
     <p class="muted">
       "Each dot is one axis, seen from above: upright in the middle, and lying flat at the rim."
     </p>
+    <label class="goal">
+      <span>
+        if @count < goal {
+          "Measure {goal - @count} more for a full debrief"
+        } else {
+          "That's enough for a full debrief"
+        }
+      </span>
+      <progress max={goal} value={min(@count, goal)}></progress>
+    </label>
+    <button class.primary={@count >= goal} disabled={@count == 0} on.click={screens.open(:debrief)}>
+      "See the debrief"
+    </button>
     <button class="ghost small" disabled={@count == 0} on.click={archive.undo()}>
       <Icon name={icons.undo_2}/>"Undo last reading"
     </button>

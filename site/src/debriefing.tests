@@ -1,0 +1,67 @@
+import test_tabs { BrowserTab, css, role }
+import ./helpers { measure, open_lab, place_of, text_of }
+
+with test_tabs
+
+// These are the grains' true bearings and leans, and their ranks by size.
+//   grain 1: 33°, 66°, rank 85      grain 25: 70°, 80°, rank 87      grain 47: 57°, 59°, rank 89
+//   grain 19: 313°, 84°, rank 86    grain 27: 194°, 8°, rank 73
+const mixed_work = `
+  {"readings": [
+    {"grain": 47, "turn": 123, "tilt": 0, "stance": "flat"},
+    {"grain": 1, "turn": 147, "tilt": 0, "stance": "upright", "test_tilt": 15},
+    {"grain": 19, "turn": 137, "tilt": 6, "stance": "upright"},
+    {"grain": 25, "turn": 20, "tilt": 22, "stance": "flat", "was_helped": true},
+    {"grain": 27, "turn": 166, "tilt": 0, "stance": "upright", "test_tilt": 14},
+    {"grain": 47, "turn": 213, "tilt": -29, "stance": "flat"}
+  ]}
+  `
+
+fn debrief_of(notebook: Str) -> BrowserTab {
+  tab = open_lab()
+  tab.store(:local, "notebook/young/1", notebook)
+  tab.click(role(:tab, "Debrief"))
+  tab
+}
+
+test "with no readings, the debrief gives nothing away" {
+  tab = debrief_of(`{}`)
+  expect tab.is_visible("Nothing to mark yet") and tab.count(css(".plot")) == 0
+  tab.click("Go to the bench")
+  expect tab.count(css(".grain")) == 90
+}
+
+test "the debrief counts each grain once, and explains each kind of mistake" {
+  tab = debrief_of(mixed_work)
+  expect text_of(tab, ".debrief h2")
+    .starts_with("1 of 5 grains on target | 2 quarter-turn mistakes")
+  expect text_of(tab, ".basis")
+    == "On target means within 5° of the true axis. You took 6 readings, and each grain counts once, by its latest. The tutor helped with 1 grain."
+  expect tab.texts(css(".mistakes p")) == [
+    "For grains 1 and 27, you followed the wrong one of the two dark directions. Only tilting tells them apart. You tilted grain 27 by less than 15° before you chose.",
+    "For grain 19, you swapped upright and flat in the last step. Black means upright.",
+    "For grain 25, the stage wasn't at the darkest point. Watch for the meter's lowest level.",
+  ]
+}
+
+test "the plot joins each grain's latest reading to its true axis" {
+  tab = debrief_of(mixed_work)
+  expect tab.count(css(".comparison")) == 5
+  expect text_of(tab, ".comparison.quarter_turn text") == "1 | 27"
+
+  // A lean of 66° is 77.0 from the middle, and one of 61° is 71.8.
+  expect place_of(tab, "[data-mark='1'] .answer") == "translate(0.0 0.0)"
+  expect place_of(tab, "[data-mark='1'] .truth") == "translate(42.0 -64.6)"
+  route = tab.attribute(css("[data-mark='1'] path"), "d") else ""
+  expect route.starts_with("M0.0 0.0L") and route.ends_with("L42.0 -64.6")
+  expect place_of(tab, "[data-mark='47'] .answer") == "translate(60.2 -39.1)"
+}
+
+test "a student who skips the tilt test at the wrong dark position is told so" {
+  tab = open_lab()
+  measure(tab, 47, 123, 0, "It shines")
+  tab.click("See the debrief")
+  expect text_of(tab, ".mistakes h2") == "1 quarter-turn mistake"
+  expect text_of(tab, ".mistakes p")
+    .ends_with("You tilted grain 47 by less than 15° before you chose.")
+}

@@ -1,0 +1,10 @@
+// Which of the page's tabs is open.
+
+pub table Screen | label: Str {
+  bench          | "Bench"
+  debrief        | "Debrief"
+}
+
+pub var current = Screen.bench
+
+pub fn open(screen: Screen) { @current = screen }

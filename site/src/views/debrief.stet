@@ -1,0 +1,32 @@
+// The screen that reveals the truth, and what a student can learn from it.
+import ../archive
+import ../rules/marking { Mark }
+import ../screens
+import ./findings
+import ./mistakes { Mistakes }
+
+pub view Debrief() {
+  live marks = marking.mark_all(archive.slice, archive.readings)
+
+  <div class="debrief">
+    if @marks.is_empty() {
+      <div class="empty">
+        <h2>"Nothing to mark yet"</h2>
+        <p>"Measure some grains first. This is where you'll see their true axes."</p>
+        <button class="primary" on.click={screens.open(:bench)}>"Go to the bench"</button>
+      </div>
+    } else {
+      <Results marks={@marks}/>
+    }
+  </div>
+}
+
+view Results(marks: List<Mark>) {
+  <header>
+    <h2>{findings.headline(marks)}</h2>
+    <p class="basis">{findings.basis(marks)}</p>
+  </header>
+  <div class="cards">
+    <Mistakes marks={marks}/>
+  </div>
+}

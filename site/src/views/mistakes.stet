@@ -1,0 +1,33 @@
+// The debrief's card that sets each reading beside the truth.
+import ../rules/marking { Mark, Verdict }
+import ../rules/net
+import ./drawing
+import ./findings
+import ./plot { Plot }
+
+pub view Mistakes(marks: List<Mark>) {
+  <section class="panel mistakes">
+    <h2>{findings.mistakes_title(marks)}</h2>
+    <Plot label="Your readings, each joined to its true axis">
+      for mark in marks key mark.grain.number { <Comparison mark={mark}/> }
+    </Plot>
+    <ul class="legend">
+      <li><span class="key"></span>"Your reading"</li>
+      <li><span class="key hollow"></span>"True axis"</li>
+    </ul>
+    for paragraph in findings.mistakes(marks) { <p>{paragraph}</p> }
+  </section>
+}
+
+view Comparison(mark: Mark) {
+  live route = net.route(mark.reading.axis(), mark.grain.axis)
+
+  <g class="comparison {mark.verdict.name}" data-mark={mark.grain.number}>
+    <path d={@route.map(piece => drawing.line_through(piece, plot.radius)).join("")}/>
+    <circle class="truth" r="4.4" transform={plot.placement(mark.grain.axis)}/>
+    <g class="answer" transform={plot.placement(mark.reading.axis())}>
+      <circle r="2.6"/>
+      if mark.verdict != :on_target { <text y="-6">"{mark.grain.number}"</text> }
+    </g>
+  </g>
+}
