@@ -1,6 +1,7 @@
 // The slice that's on the stage and its notebook, which the browser keeps between visits.
 import json { Json }
 import storage
+import ./rules/core { Core }
 import ./rules/notebook
 import ./rules/reading { Reading }
 import ./rules/slice { Slice }
@@ -8,7 +9,8 @@ import ./rules/slice { Slice }
 data Notebook { readings: List<Reading> = [] }
 Notebook is Json
 
-pub live slice = Slice(:young, 1)
+pub live core = Core.young
+pub live slice = Slice(@core, 1)
 
 live saved = storage.slot("notebook/young/1", Notebook {})
 

@@ -65,3 +65,34 @@ test "a student who skips the tilt test at the wrong dark position is told so" {
   expect text_of(tab, ".mistakes p")
     .ends_with("You tilted grain 47 by less than 15° before you chose.")
 }
+
+// The five areas average 245.8 mm², and the slice's grains 70.7. The leans add up to 297.
+test "choosing five large grains is exposed, and the repeated one counts once" {
+  tab = debrief_of(mixed_work)
+  expect text_of(tab, ".choice h2") == "You favored large grains"
+  expect text_of(tab, ".thirds strong") == "0 | 0 | 5"
+  expect text_of(tab, ".choice p").starts_with("On average, your grains have 3.5 times the area")
+  expect text_of(tab, ".leans")
+    .starts_with("Your grains truly lean 59° on average, and the whole slice 57°.")
+  expect tab.count(css(".cell.skipped")) == 85
+  expect tab.count(css(".cell.quarter_turn:is([data-cell='1'], [data-cell='27'])")) == 2
+  expect tab.count(css("[data-axis]")) == 90 and tab.count(css("[data-axis].chosen")) == 5
+  expect place_of(tab, "[data-axis='47'].chosen") == "translate(58.4 -37.9)"
+}
+
+fn notebook_of(grains: [Int]) -> Text {
+  readings = grains.map(grain => `{"turn": 0, "tilt": 0, "stance": "flat", "grain": ` + "{grain}}")
+  `{"readings": [` + readings.join(",") + "]}"
+}
+
+test "other choices of grains get other findings" {
+  (grains, title, thirds) = each(
+    ([88, 77, 82, 48, 33], "You favored small grains", "5 | 0 | 0"),
+    ([88, 3, 5, 8, 9, 47], "No clear preference for size", "2 | 3 | 1"),
+    ([47, 25, 19, 1, 47, 47], "Too few to judge your choice", "0 | 0 | 4"),
+  )
+
+  tab = debrief_of(notebook_of(grains))
+  expect text_of(tab, ".choice h2") == title
+  expect text_of(tab, ".thirds strong") == thirds
+}

@@ -2,6 +2,9 @@
 import ../archive
 import ../rules/marking { Mark }
 import ../screens
+import ../rules/sampling
+import ./choice { Choice }
+import ./fabric { Fabric }
 import ./findings
 import ./mistakes { Mistakes }
 
@@ -22,11 +25,15 @@ pub view Debrief() {
 }
 
 view Results(marks: List<Mark>) {
+  live sample = sampling.assess(archive.slice, marks.map(mark => mark.grain))
+
   <header>
     <h2>{findings.headline(marks)}</h2>
     <p class="basis">{findings.basis(marks)}</p>
   </header>
   <div class="cards">
     <Mistakes marks={marks}/>
+    <Choice marks={marks} sample={@sample}/>
+    <Fabric marks={marks} sample={@sample}/>
   </div>
 }

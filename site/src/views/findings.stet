@@ -1,5 +1,7 @@
 // What the debrief says about a student's work.
 import ../rules/marking { Mark, Verdict }
+import ../rules/core { Core }
+import ../rules/sampling { Preference, Sample }
 
 // A test with less tilt than this may not light a grain at all.
 const least_test_tilt = 15
@@ -68,4 +70,43 @@ fn quarter_turns(marks: [Mark]) -> Text {
   untested = marks.filter(mark => mark.reading.test_tilt < least_test_tilt)
   if untested.is_empty() { return text }
   "{text} You tilted {named(untested)} by less than {least_test_tilt}° before you chose."
+}
+
+pub table choice_title(preference: Preference) -> Str {
+  :too_few => "Too few to judge your choice"
+  :large   => "You favored large grains"
+  :small   => "You favored small grains"
+  :even    => "No clear preference for size"
+}
+
+pub fn choice(sample: Sample) -> Text {
+  ratio =
+    "On average, your grains have {sample.area_ratio.to_fixed(1)} times the area of the slice's."
+  remark = match sample.preference {
+    :too_few => "It takes {sampling.fewest_to_judge} grains to tell a habit from luck."
+    :large => "They're easier to see and to hit, but a fair pick would end each bar near its tick. Try picking at random."
+    :small => "That skews a sample too. A fair pick would end each bar near its tick."
+    :even => "A fair pick would end each bar near its tick, and yours isn't far enough off to call a habit."
+  }
+
+  "{ratio} {remark}"
+}
+
+pub fn story(core: Core) -> Str {
+  match core {
+    :young => "This ice was snow not long ago, and has hardly been squeezed. Its axes still point every which way."
+    :flowing => "This ice has been stretched as it flowed. Its axes have swung away from the stretch, into a band that's called a girdle."
+    :deep => "The weight above has stood the old, small grains nearly upright. Near the warm bed, large new ones have grown at a slant."
+  }
+}
+
+pub fn leans(core: Core, sample: Sample) -> Text {
+  (chosen, all) = (sample.chosen_lean.to_fixed(0), sample.slice_lean.to_fixed(0))
+  comparison = "Your grains truly lean {chosen}° on average, and the whole slice {all}°."
+  if sample.preference is not (:large | :small) { return comparison }
+  if core == :deep {
+    return "{comparison} Here size goes with lean, so choosing by size misleads."
+  }
+
+  "{comparison} Here size has no bearing on lean, but in the deep ice it does."
 }

@@ -1,0 +1,34 @@
+// The debrief's card about which grains the student chose.
+import ../archive
+import ../rules/marking { Mark }
+import ../rules/sampling { Sample }
+import ../rules/slice { SizeClass }
+import ./drawing
+import ./findings
+
+const map_radius = 100.0
+
+pub view Choice(marks: List<Mark>, sample: Sample) {
+  <section class="panel choice">
+    <h2>{findings.choice_title(sample.preference)}</h2>
+    <svg viewBox="-118 -116 236 232" role="img" aria-label="The slice, with your grains filled in">
+      for grain in archive.slice.grains {
+        verdict = marks.first_where(mark => mark.grain.number == grain.number)?.verdict
+        <path
+          class="cell {verdict?.name else "skipped"}"
+          data-cell={grain.number}
+          d={drawing.outline(grain.cell.outline, map_radius)}
+        />
+      }
+    </svg>
+    <div class="thirds">
+      for size in SizeClass.all key size.name {
+        count = sample.counts[Int(size)]
+        <span>"{size.label} third"</span>
+        <span class="bar"><span style.width="{100 * count / marks.size}%"></span></span>
+        <strong>"{count}"</strong>
+      }
+    </div>
+    <p>{findings.choice(sample)}</p>
+  </section>
+}

@@ -1,0 +1,28 @@
+// The debrief's card that shows every true axis in the slice.
+import ../archive
+import ../rules/marking { Mark }
+import ../rules/sampling { Sample }
+import ./findings
+import ./plot { Plot }
+
+pub view Fabric(marks: List<Mark>, sample: Sample) {
+  <section class="panel fabric">
+    <h2>"What this ice is really like"</h2>
+    <Plot label="The true axis of every grain">
+      for grain in archive.slice.grains {
+        <circle
+          class.chosen={marks.any(mark => mark.grain.number == grain.number)}
+          data-axis={grain.number}
+          r={(grain.width() * 0.3).to_fixed(1)}
+          transform={plot.placement(grain.axis)}
+        />
+      }
+    </Plot>
+    <ul class="legend">
+      <li><span class="key chosen"></span>"Grains you chose"</li>
+      <li><span class="key others"></span>"The rest, by size"</li>
+    </ul>
+    <p>{findings.story(archive.core)}</p>
+    <p class="leans">{findings.leans(archive.core, sample)}</p>
+  </section>
+}
