@@ -7,7 +7,7 @@ import ./views/stage { Stage }
 
 view Page() {
   <div class="lab dark">
-    <header class="masthead">
+    <header id="top" class="masthead">
       <h1><img src="/icon.svg" alt="" width="28" height="28"/>"Ice Fabric Lab"</h1>
       <tabs.Tabs
         id="screens"

@@ -96,3 +96,31 @@ test "other choices of grains get other findings" {
   expect text_of(tab, ".choice h2") == title
   expect text_of(tab, ".thirds strong") == thirds
 }
+
+test "the table and the download have one row for each grain" {
+  tab = debrief_of(mixed_work)
+  expect text_of(tab, "tbody td:first-child") == "19 | 1 | 25 | 27 | 47"
+  expect text_of(tab, "tbody tr:has([aria-label$=' 47']) td")
+    == "47 | On target | 22.4 mm | 57°, 61° | 57°, 59° | 2° | 2 | Measure again"
+
+  tab.click("Download as CSV")
+  expect tab.downloads()[0].text().lines() == [
+    "grain,width_mm,bearing,lean,true_bearing,true_lean,error,verdict,tries",
+    "1,15.8,0,0,33,66,66,quarter_turn,1",
+    "19,17.9,133,6,313,84,90,wrong_stance,1",
+    "25,19.3,70,68,70,80,12,off_target,1",
+    "27,11.0,0,0,194,8,8,quarter_turn,1",
+    "47,22.4,57,61,57,59,2,on_target,2",
+  ]
+}
+
+test "measuring a grain again replaces its mistake, and adds no row" {
+  tab = debrief_of(mixed_work)
+  tab.click("Measure again: grain 1")
+  expect text_of(tab, ".grain-name") == "Grain 1"
+  measure(tab, 1, 57, 24, "It shines")
+  tab.click("See the debrief")
+  expect text_of(tab, ".debrief h2")
+    .starts_with("2 of 5 grains on target | 1 quarter-turn mistake |")
+  expect tab.count(css("tbody .verdict")) == 5
+}

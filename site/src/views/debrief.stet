@@ -6,6 +6,7 @@ import ../rules/sampling
 import ./choice { Choice }
 import ./fabric { Fabric }
 import ./findings
+import ./grain_table { GrainTable }
 import ./mistakes { Mistakes }
 
 pub view Debrief() {
@@ -36,4 +37,5 @@ view Results(marks: List<Mark>) {
     <Choice marks={marks} sample={@sample}/>
     <Fabric marks={marks} sample={@sample}/>
   </div>
+  <GrainTable marks={marks}/>
 }
