@@ -1,9 +1,15 @@
+import widgets/dialog
 import widgets/tabs
+import ./archive
 import ./screens { Screen }
 import ./views/coach { Coach }
 import ./views/debrief { Debrief }
 import ./views/record { Record }
+import ./views/slice_picker { SlicePicker }
 import ./views/stage { Stage }
+
+// A notebook is never erased unless the student has agreed to it.
+claim before archive.erase() { dialog.confirm returned true }
 
 view Page() {
   <div class="lab dark">
@@ -18,6 +24,7 @@ view Page() {
       >
         view label(screen) { {screen.label} }
       </tabs.Tabs>
+      <SlicePicker/>
     </header>
     <main>
       <tabs.Panel id="screens">
@@ -27,5 +34,6 @@ view Page() {
         }
       </tabs.Panel>
     </main>
+    <dialog.ConfirmDialog/>
   </div>
 }

@@ -4,19 +4,38 @@ import storage
 import ./rules/core { Core }
 import ./rules/notebook
 import ./rules/reading { Reading }
-import ./rules/slice { Slice }
+import ./rules/slice { Slice, SliceNumber }
 
-data Notebook { readings: List<Reading> = [] }
-Notebook is Json
+data Label { core: Core = :young, number: SliceNumber = 1 }
+Label is Json
 
-pub live core = Core.young
-pub live slice = Slice(@core, 1)
+// Each slice has its own notebook, so a reading is never marked against another slice's grain.
+data Shelf { notebooks: Map<Text, List<Reading>> = Map() }
+Shelf is Json
 
-live saved = storage.slot("notebook/young/1", Notebook {})
+live label = storage.slot("slice", Label {})
+pub live core = @label.value.core
+pub live number = @label.value.number
+pub live slice = Slice(@core, @number)
 
-pub live readings = @saved.value.readings
+live shelf = storage.slot("notebooks", Shelf {})
+live title = "{@core.name}/{@number}"
+pub live readings: List<Reading> = @shelf.value.notebooks.get(@title) else []
 pub live entries = notebook.summarize(@readings)
 
-pub fn record(reading: Reading) { @saved.change(it => it.readings.push(reading)) }
+pub fn choose(core: Core, number: SliceNumber) { @label.set(Label { core, number }) }
 
-pub fn undo() { @saved.change(it => _ = it.readings.pop()) }
+pub fn record(reading: Reading) {
+  key = @title
+  @shelf.change(it => it.notebooks.get_or_insert(key, []).push(reading))
+}
+
+pub fn undo() {
+  key = @title
+  @shelf.change(it => _ = it.notebooks.get_or_insert(key, []).pop())
+}
+
+pub fn erase() {
+  key = @title
+  @shelf.change(it => it.notebooks.retain((other, _) => other != key))
+}

@@ -1,5 +1,5 @@
 import test_tabs { BrowserTab, css, role }
-import ./helpers { measure, open_lab, place_of, text_of }
+import ./helpers { measure, open_lab, place_of, store_readings, text_of }
 
 with test_tabs
 
@@ -7,25 +7,25 @@ with test_tabs
 //   grain 1: 33°, 66°, rank 85      grain 25: 70°, 80°, rank 87      grain 47: 57°, 59°, rank 89
 //   grain 19: 313°, 84°, rank 86    grain 27: 194°, 8°, rank 73
 const mixed_work = `
-  {"readings": [
+  [
     {"grain": 47, "turn": 123, "tilt": 0, "stance": "flat"},
     {"grain": 1, "turn": 147, "tilt": 0, "stance": "upright", "test_tilt": 15},
     {"grain": 19, "turn": 137, "tilt": 6, "stance": "upright"},
     {"grain": 25, "turn": 20, "tilt": 22, "stance": "flat", "was_helped": true},
     {"grain": 27, "turn": 166, "tilt": 0, "stance": "upright", "test_tilt": 14},
     {"grain": 47, "turn": 213, "tilt": -29, "stance": "flat"}
-  ]}
+  ]
   `
 
 fn debrief_of(notebook: Str) -> BrowserTab {
   tab = open_lab()
-  tab.store(:local, "notebook/young/1", notebook)
+  store_readings(tab, notebook)
   tab.click(role(:tab, "Debrief"))
   tab
 }
 
 test "with no readings, the debrief gives nothing away" {
-  tab = debrief_of(`{}`)
+  tab = debrief_of("[]")
   expect tab.is_visible("Nothing to mark yet") and tab.count(css(".plot")) == 0
   tab.click("Go to the bench")
   expect tab.count(css(".grain")) == 90
@@ -82,7 +82,7 @@ test "choosing five large grains is exposed, and the repeated one counts once" {
 
 fn notebook_of(grains: [Int]) -> Text {
   readings = grains.map(grain => `{"turn": 0, "tilt": 0, "stance": "flat", "grain": ` + "{grain}}")
-  `{"readings": [` + readings.join(",") + "]}"
+  "[{readings.join(",")}]"
 }
 
 test "other choices of grains get other findings" {

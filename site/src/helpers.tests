@@ -47,3 +47,8 @@ pub fn measure(tab: BrowserTab, number: Int, turn: Int, tilt: Int, last_answer: 
 pub fn place_of(tab: BrowserTab, selector: Str) -> Text {
   tab.attribute(css(selector), "transform") else panic("it has no transform")
 }
+
+// Saves a list of readings, written as JSON, as the first slice's notebook.
+pub fn store_readings(tab: BrowserTab, readings: Str) {
+  tab.store(:local, "notebooks", `{"notebooks": {"young/1": ` + readings + "}}")
+}

@@ -57,6 +57,13 @@ fn move(dial: Dial, degrees: Int) {
   for setting in trace.passed(dial, from, @bench.setting(dial)) { @swept.add(setting) }
 }
 
+// A measurement belongs to the slice that it began on.
+task change_slice {
+  restart on archive.core, archive.number
+
+  @bench.cancel()
+}
+
 task begin_step {
   restart on @bench.step, @bench.grain
 

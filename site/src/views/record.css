@@ -2,6 +2,7 @@
 header { display: flex; align-items: baseline; justify-content: space-between }
 p { font-size: 0.85rem; line-height: 1.4 }
 .goal { padding-top: 0.6rem; border-top: 1px solid var(--edge); font-size: 0.85rem; font-weight: 400 }
+footer { display: flex; justify-content: space-between; margin: 0 -0.5rem -0.4rem }
 
 .recorded { fill: #e8f3fa; stroke: var(--well); stroke-width: 0.8 }
 .latest { animation: land 0.9s ease-out }

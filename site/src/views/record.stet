@@ -1,5 +1,6 @@
 // The student's own plot, which also shows the choices that are open in a measurement.
 import icons { Icon }
+import widgets/dialog
 import ../archive
 import ../lab
 import ../rules/bench { Answer }
@@ -9,6 +10,21 @@ import ./plot { Plot }
 
 // Enough grains for a pattern, or a preference, to begin to show.
 const goal = 12
+
+action start_over() {
+  skip if running
+
+  asked_about = (archive.core, archive.number)
+  is_sure = await dialog.confirm(
+    "Erase your readings of this slice?",
+    accept: "Erase",
+    decline: "Keep them",
+    is_destructive: true,
+  )
+
+  // Another tab may have changed the slice while the question was open.
+  if is_sure and asked_about == (archive.core, archive.number) { archive.erase() }
+}
 
 pub view Record() {
   live count = archive.entries.size
@@ -45,9 +61,14 @@ pub view Record() {
     <button class.primary={@count >= goal} disabled={@count == 0} on.click={screens.open(:debrief)}>
       "See the debrief"
     </button>
-    <button class="ghost small" disabled={@count == 0} on.click={archive.undo()}>
-      <Icon name={icons.undo_2}/>"Undo last reading"
-    </button>
+    <footer>
+      <button class="ghost small" disabled={@count == 0} on.click={archive.undo()}>
+        <Icon name={icons.undo_2}/>"Undo last reading"
+      </button>
+      <button class="ghost small" disabled={@count == 0} on.click={start_over()}>
+        "Start over"
+      </button>
+    </footer>
   </section>
 }
 

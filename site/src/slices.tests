@@ -1,0 +1,79 @@
+import test_tabs { BrowserTab, css, role }
+import ./helpers { answer, fill_of, grain, measure, open_lab, store_readings, text_of }
+
+with test_tabs
+
+fn choose_slice(tab: BrowserTab, number: Str) {
+  tab.type("Slice", number)
+  tab.press("enter")
+}
+
+test "each slice keeps its own grains and notebook, and the choice lasts through a reload" {
+  tab = open_lab()
+  at_first = fill_of(tab, 47)
+  measure(tab, 47, 0, 0, "It shines")
+  tab.type("Core", "Deep ice, 2,900 m down")
+  expect text_of(tab, ".count") == "0 grains" and fill_of(tab, 47) != at_first
+
+  tab.type("Core", "Young ice, 120 m down")
+  choose_slice(tab, "2")
+  tab.reload()
+  expect tab.value("Slice") == "2"
+  expect text_of(tab, ".count") == "0 grains" and fill_of(tab, 47) != at_first
+
+  choose_slice(tab, "1")
+  expect text_of(tab, ".count") == "1 grain" and fill_of(tab, 47) == at_first
+}
+
+test "a slice number that's out of range leaves the slice as it was" {
+  tab = open_lab()
+  at_first = fill_of(tab, 47)
+  choose_slice(tab, each("0", "1000", "", "2.5"))
+  tab.focus("Core")
+  expect fill_of(tab, 47) == at_first and tab.value("Slice") == "1"
+}
+
+test "a measurement is dropped when the slice changes, even from another tab" {
+  tab = open_lab()
+  tab.click(grain(47))
+  answer(tab, "It's dark")
+  choose_slice(open_lab(), "2")
+  expect tab.value("Slice") == "2" and tab.count(css(".grain-name")) == 0
+}
+
+test "two tabs that measure at the same time write in one notebook" {
+  set_time_limit(2m)
+  (first, second) = (open_lab(), open_lab())
+  first.click(grain(47))
+  answer(first, "It's dark")
+  measure(second, 47, 33, 31, "It shines")
+  measure(second, 27, 76, 8, "It's black")
+  for label in ["It stays dark", "It's dark", "It shines"] { answer(first, label) }
+  expect text_of(second, ".count") == "2 grains"
+  second.click("See the debrief")
+  expect text_of(second, ".basis").contains("You took 3 readings")
+}
+
+test "starting over asks first, and erases just this slice's notebook" {
+  tab = open_lab()
+  measure(tab, 47, 33, 31, "It shines")
+  choose_slice(tab, "2")
+  measure(tab, 1, 0, 0, "It shines")
+  tab.click("Start over")
+  tab.click("Keep them")
+  expect text_of(tab, ".count") == "1 grain"
+  tab.click("Start over")
+  tab.click("Erase")
+  expect text_of(tab, ".count") == "0 grains"
+  choose_slice(tab, "1")
+  expect text_of(tab, ".count") == "1 grain"
+}
+
+test "a notebook that names a grain which doesn't exist is set aside" {
+  tab = open_lab()
+  store_readings(tab, `[{"grain": 91, "turn": 0, "tilt": 0, "stance": "flat"}]`)
+  tab.reload()
+  expect text_of(tab, ".count") == "0 grains"
+  measure(tab, 47, 33, 31, "It shines")
+  expect text_of(tab, ".count") == "1 grain"
+}
