@@ -1,6 +1,7 @@
 import widgets/dialog
 import widgets/tabs
 import ./archive
+import ./keys
 import ./screens { Screen }
 import ./views/coach { Coach }
 import ./views/debrief { Debrief }
@@ -12,8 +13,8 @@ import ./views/stage { Stage }
 claim before archive.erase() { dialog.confirm returned true }
 
 view Page() {
-  <div class="lab dark">
-    <header id="top" class="masthead">
+  <div class="lab dark" on.keydown={if screens.current == :bench { keys.press(event) }}>
+    <header id="top" class="masthead" on.keydown={keys.keep_arrows(event)}>
       <h1><img src="/icon.svg" alt="" width="28" height="28"/>"Ice Fabric Lab"</h1>
       <tabs.Tabs
         id="screens"

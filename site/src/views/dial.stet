@@ -1,5 +1,6 @@
 import icons { Icon }
 import ./trace_chart { TraceChart }
+import ../keys
 import ../lab
 import ../rules/bench { Dial }
 
@@ -21,6 +22,7 @@ pub view DialControl(dial: Dial) {
       min={dial.lowest}
       max={dial.highest}
       value={@setting}
+      on.keydown={keys.keep_arrows(event)}
       on.input={lab.set(dial, value)}
     />
   </div>
