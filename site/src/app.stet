@@ -5,6 +5,7 @@ import ./keys
 import ./screens { Screen }
 import ./views/coach { Coach }
 import ./views/debrief { Debrief }
+import ./views/guide { Guide }
 import ./views/record { Record }
 import ./views/slice_picker { SlicePicker }
 import ./views/stage { Stage }
@@ -32,6 +33,7 @@ view Page() {
         match screens.current {
           :bench => <div class="workbench"><Stage/><Coach/><Record/></div>
           :debrief => <Debrief/>
+          :guide => <Guide/>
         }
       </tabs.Panel>
     </main>

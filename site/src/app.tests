@@ -1,4 +1,4 @@
-import test_tabs { css, open_blank_tab, open_tab, wait }
+import test_tabs { css, role, open_blank_tab, open_tab, wait }
 import ./helpers { black, fill_of, grain, open_lab, set, eyepiece, text_of }
 
 with test_tabs
@@ -70,4 +70,11 @@ test "a second finger doesn't take over a drag, and a canceled touch picks nothi
   expect tab.count(css(".highlight")) == 0
   tab.tap(grain(47))
   expect tab.count(css(".highlight")) == 1
+}
+
+test "the guide's grain is dark, lit, dark and lit, as its four lessons say" {
+  tab = open_lab()
+  tab.click(role(:tab, "How it works"))
+  is_black = [1, 2, 3, 4].map(i => tab.attribute(css("li:nth-child({i}) .plate"), "fill") == black)
+  expect is_black == [true, false, true, false]
 }

@@ -3,6 +3,7 @@
 pub table Screen | label: Str {
   bench          | "Bench"
   debrief        | "Debrief"
+  guide | "How it works"
 }
 
 pub var current = Screen.bench
