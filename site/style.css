@@ -18,10 +18,19 @@
 }
 
 .lab {
+  --secondary: #21384d;
+  --muted: #21384d;
+  --accent: #2b4761;
+  --muted-foreground: var(--faint);
   min-height: 100dvh;
   padding: 0 max(clamp(0.75rem, 2vw, 1.75rem), 50% - 46rem) 1.25rem;
   background: radial-gradient(ellipse 70% 30rem at 50% 25rem, #142c41, var(--night));
 }
+
+h1, h2 { font-family: var(--font-heading) }
+
+/* Every layout here spaces its parts with gaps. */
+.lab :is(h1, h2, h3, p, ul) { margin: 0 }
 
 .panel {
   display: grid;
@@ -34,18 +43,17 @@
   background: var(--panel);
 }
 
-h1, h2 { font-family: var(--font-heading) }
 .panel h2 { font-size: 1.45rem; line-height: 1.15 }
 
 .masthead {
-  display: flex;
-  flex-wrap: wrap;
-  gap: 0.6rem 1.5rem;
+  display: grid;
+  grid-template-columns: 1fr auto 1fr;
+  gap: 0.5rem 1.5rem;
   align-items: center;
-  justify-content: space-between;
-  padding-block: 0.9rem;
+  padding-block: 1rem;
 }
 
+.masthead > :last-child { justify-self: end }
 .masthead h1 { display: flex; gap: 0.6rem; align-items: center; font-size: 1.5rem }
 
 /* Each verdict has one color, wherever it's shown. */
@@ -79,8 +87,16 @@ h1, h2 { font-family: var(--font-heading) }
   .workbench { grid-template: "coach stage" auto "plot stage" 1fr / 21rem minmax(0, 1fr) }
 }
 
+@media (width < 58rem) {
+  .masthead { display: flex; flex-wrap: wrap; justify-content: space-between }
+}
+
 @media (width < 46rem) {
-  .workbench { grid-template: "stage" "coach" "plot" / minmax(0, 1fr); gap: 0.6rem }
-  .masthead { padding-block: 0.6rem }
-  .masthead h1 { font-size: 1.2rem }
+  .workbench { display: flex; flex-direction: column; gap: 0.5rem; align-items: stretch }
+  .masthead { gap: 0.5rem; padding-block: 0.6rem }
+  .masthead h1 { gap: 0.4rem; font-size: 1.05rem }
+  .masthead img { width: 20px }
+  .masthead [role=tablist] { gap: 0.7rem; font-size: 0.85rem }
+  .panel { padding: 0.85rem }
+  .panel h2 { font-size: 1.25rem }
 }

@@ -1,5 +1,5 @@
 import test_tabs { css, role, open_blank_tab, open_tab, wait }
-import ./helpers { black, fill_of, grain, open_lab, set, eyepiece, text_of }
+import ./helpers { black, fill_of, grain, open_lab, store_readings, set, eyepiece, text_of }
 
 with test_tabs
 
@@ -77,4 +77,18 @@ test "the guide's grain is dark, lit, dark and lit, as its four lessons say" {
   tab.click(role(:tab, "How it works"))
   is_black = [1, 2, 3, 4].map(i => tab.attribute(css("li:nth-child({i}) .plate"), "fill") == black)
   expect is_black == [true, false, true, false]
+}
+
+test "every screen fits a phone, where the stage stays in sight of the coach's buttons" {
+  tab = open_lab()
+  tab.resize(360, 740)
+  store_readings(tab, `[{"grain": 1, "turn": 0, "tilt": 0, "stance": "flat"}]`)
+  for screen in ["Debrief", "How it works", "Bench"] {
+    tab.click(role(:tab, screen))
+    expect not tab.overflows_horizontally(css("html"))
+  }
+
+  tab.click(grain(47))
+  tab.click("It's dark")
+  expect tab.bounding_box(eyepiece()).y >= 0.0
 }

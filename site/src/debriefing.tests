@@ -71,7 +71,7 @@ test "choosing five large grains is exposed, and the repeated one counts once" {
   tab = debrief_of(mixed_work)
   expect text_of(tab, ".choice h2") == "You favored large grains"
   expect text_of(tab, ".thirds strong") == "0 | 0 | 5"
-  expect text_of(tab, ".choice p").starts_with("On average, your grains have 3.5 times the area")
+  expect text_of(tab, ".choice p").starts_with("Your average grain has 3.5 times the area")
   expect text_of(tab, ".leans")
     .starts_with("Your grains truly lean 59° on average, and the whole slice 57°.")
   expect tab.count(css(".cell.skipped")) == 85

@@ -1,7 +1,7 @@
 // The bench's keyboard shortcuts.
+import widgets/shortcuts { Command }
 import ./lab
 import ./rules/slice { grain_count }
-import widgets/shortcuts { Command }
 
 pub type Action = nudge(Int) | answer(Size) | step_grain(Int) | random | show_me | back | cancel
 

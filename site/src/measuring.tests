@@ -100,7 +100,7 @@ test "a second reading moves the grain's dot, and Undo brings the first one back
   measure(tab, 47, 33, 31, "It's black")
   expect place_of(tab, ".recorded") == "translate(-31.7 20.6)"
   expect text_of(tab, ".count") == "1 grain"
-  expect text_of(tab, ".goal") == "Measure 11 more for a full debrief"
+  expect text_of(tab, ".goal") == "Aim for 12 grains: 11 to go"
   tab.click("Undo last reading")
   expect place_of(tab, ".recorded") == "translate(58.4 -37.9)"
   tab.click("Undo last reading")

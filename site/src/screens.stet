@@ -3,9 +3,12 @@
 pub table Screen | label: Str {
   bench          | "Bench"
   debrief        | "Debrief"
-  guide | "How it works"
+  guide          | "How it works"
 }
 
 pub var current = Screen.bench
 
-pub fn open(screen: Screen) { @current = screen }
+pub fn open(screen: Screen) {
+  @current = screen
+  Window.scroll_to("top")
+}

@@ -1,4 +1,5 @@
 .cell { fill: var(--verdict); stroke: var(--well); stroke-width: 0.7; stroke-linejoin: round }
+.notch { fill: var(--ice) }
 .skipped { fill: #24394d }
 
 .thirds { display: grid; grid-template-columns: auto 1fr auto; gap: 0.2rem 0.7rem; align-items: center; font-size: 0.85rem }

@@ -12,6 +12,7 @@ pub view Choice(marks: List<Mark>, sample: Sample) {
   <section class="panel choice">
     <h2>{findings.choice_title(sample.preference)}</h2>
     <svg viewBox="-118 -116 236 232" role="img" aria-label="The slice, with your grains filled in">
+      <path class="notch" d="M0 -101 l-4.5 -11 h9 z"/>
       for grain in archive.slice.grains {
         verdict = marks.first_where(mark => mark.grain.number == grain.number)?.verdict
         <path

@@ -9,7 +9,7 @@ header .muted { flex: 1; text-align: end }
 .progress span { flex: 1; height: 4px; border-radius: 2px; background: var(--edge); transition: background 0.3s }
 .progress .reached { background: var(--ice) }
 
-.instruction { display: grid; gap: 0.4rem; align-content: start }
+.instruction { display: grid; gap: 0.4rem; align-content: start; min-height: 7.8rem }
 
 .answers { display: flex; gap: 0.5rem }
 .answers button { flex: 1; min-height: 2.6rem; font-weight: 600 }
@@ -20,5 +20,11 @@ header .muted { flex: 1; text-align: end }
 
 footer { display: flex; justify-content: space-between; margin: -0.3rem -0.4rem -0.4rem }
 
-.advice:empty { position: absolute }
-.advice p { padding: 0.6rem 0.8rem; border-radius: var(--radius); background: #17364a; color: white }
+.advice { padding: 0.6rem 0.8rem; border-radius: var(--radius); background: #17364a; color: white }
+
+@media (width < 46rem) {
+  .coach { --trace-height: 2.4rem; gap: 0.55rem }
+  .instruction { min-height: 5.6rem }
+  .instruction p { font-size: 0.9rem; line-height: 1.35 }
+  .progress { margin-top: 0.2rem }
+}

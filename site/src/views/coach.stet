@@ -55,7 +55,11 @@ view Measuring(grain: Grain) {
   </div>
   <div class="instruction" aria-live="polite">
     <h2>{wording.title(@step)}</h2>
-    <p>{wording.instruction(@step)}</p>
+    if lab.advice is some(advice) {
+      <p class="advice">{wording.advice(advice)}</p>
+    } else {
+      <p>{wording.instruction(@step)}</p>
+    }
   </div>
   <Meter grain={grain}/>
   if @step != :deciding { <DialControl dial={lab.bench.main_dial()}/> }
@@ -68,9 +72,6 @@ view Measuring(grain: Grain) {
       <Icon name={icons.lightbulb}/>"Show me"
     </button>
   </footer>
-  <div class="advice" role="status">
-    if lab.advice is some(advice) { <p>{wording.advice(advice)}</p> }
-  </div>
 }
 
 view Answers(step: Step) {

@@ -42,27 +42,18 @@ pub fn mistakes_title(marks: [Mark]) -> Text {
   count.with_noun("quarter-turn mistake", "quarter-turn mistakes")
 }
 
-// A paragraph for each kind of mistake that was made.
-pub fn mistakes(marks: [Mark]) -> List<Text> {
-  var paragraphs = List<Text>()
-  for verdict in Verdict.all {
-    found = with_verdict(marks, verdict)
-    if found.is_empty() { continue }
-    match verdict {
-      :on_target => if found.size == marks.size {
-        paragraphs.push("Every axis that you recorded is where it should be.")
-      }
-      :quarter_turn => paragraphs.push(quarter_turns(found))
-      :wrong_stance => paragraphs.push(
-        "For {named(found)}, you swapped upright and flat in the last step. Black means upright."
-      )
-      :off_target => paragraphs.push(
-        "For {named(found)}, the stage wasn't at the darkest point. Watch for the meter's lowest level."
-      )
-    }
+// Explains one kind of mistake, or gives none if it wasn't made.
+pub fn explanation(marks: [Mark], verdict: Verdict) -> Text? {
+  found = with_verdict(marks, verdict)
+  if found.is_empty() { return none }
+  match verdict {
+    :on_target if found.size < marks.size => none
+    :on_target => "Every axis that you recorded is where it should be."
+    :quarter_turn => quarter_turns(found)
+    :wrong_stance =>
+      "For {named(found)}, you swapped upright and flat in the last step. Black means upright."
+    :off_target => "For {named(found)}, the stage wasn't at the darkest point. Watch for the meter's lowest level."
   }
-
-  paragraphs
 }
 
 fn quarter_turns(marks: [Mark]) -> Text {
@@ -80,12 +71,12 @@ pub table choice_title(preference: Preference) -> Str {
 }
 
 pub fn choice(sample: Sample) -> Text {
-  ratio =
-    "On average, your grains have {sample.area_ratio.to_fixed(1)} times the area of the slice's."
+  ratio = "Your average grain has {sample.area_ratio.to_fixed(1)} times the area of the slice's average grain."
   remark = match sample.preference {
     :too_few => "It takes {sampling.fewest_to_judge} grains to tell a habit from luck."
-    :large => "They're easier to see and to hit, but a fair pick would end each bar near its tick. Try picking at random."
-    :small => "That skews a sample too. A fair pick would end each bar near its tick."
+    :large => "Large ones are easier to see and to hit, but a fair pick would end each bar near its tick. Try picking at random."
+    :small =>
+      "Hunting for small ones skews a sample too. A fair pick would end each bar near its tick."
     :even => "A fair pick would end each bar near its tick, and yours isn't far enough off to call a habit."
   }
 

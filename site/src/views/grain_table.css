@@ -1,3 +1,5 @@
 header { display: flex; flex-wrap: wrap; gap: 0.5rem; align-items: center; justify-content: space-between }
-.grains { --background: var(--panel); --card: var(--panel); --border: var(--edge) }
+.grains { --border: var(--edge) }
+.grains :global(tr) { --row-background: var(--panel) }
+.grains :global(:is(table, th)) { background: var(--panel) }
 .verdict { color: var(--verdict); font-weight: 600 }

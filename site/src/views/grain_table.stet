@@ -49,17 +49,16 @@ fn download(rows: [Row]) {
 fn measure_again(grain: GrainNumber) {
   lab.pick(grain)
   screens.open(:bench)
-  Window.scroll_to("top")
 }
 
 pub view GrainTable(marks: List<Mark>) {
   live rows = marks.map(row_of)
   live columns = [
-    data_table.column("grain", "Grain", cell_class: "card-top"),
-    data_table.column("verdict", "Verdict", cell_class: "card-top"),
+    data_table.column("grain", "Grain", width: 90, cell_class: "card-top"),
+    data_table.column("verdict", "Verdict", width: 270, cell_class: "card-top"),
     data_table.column("width", "Width"),
-    data_table.column("bearing", "Your bearing, lean"),
-    data_table.column("true_bearing", "True bearing, lean"),
+    data_table.column("bearing", "Your bearing, lean", width: 180),
+    data_table.column("true_bearing", "True bearing, lean", width: 180),
     data_table.column("error", "Error"),
     data_table.column("tries", "Readings"),
     data_table.actions_column("Actions", width: 150),

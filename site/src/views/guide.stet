@@ -1,10 +1,10 @@
 // The screen that explains why the four steps work.
+import widgets/shortcuts
 import ../keys
 import ../rules/axis { Axis }
 import ../rules/core
 import ../rules/pose { Pose }
 import ./model { Model }
-import widgets/shortcuts
 
 const example = Axis(0, 58)
 

@@ -15,7 +15,16 @@ pub view Mistakes(marks: List<Mark>) {
       <li><span class="key"></span>"Your reading"</li>
       <li><span class="key hollow"></span>"True axis"</li>
     </ul>
-    for paragraph in findings.mistakes(marks) { <p>{paragraph}</p> }
+    if marks.any(mark => net.route(mark.reading.axis(), mark.grain.axis).size > 1) {
+      <small class="muted">
+        "A line that reaches the rim goes on from the far side, as an axis's two ends are one answer."
+      </small>
+    }
+    for verdict in Verdict.all key verdict.name {
+      if findings.explanation(marks, verdict) is some(text) {
+        <p class="finding {verdict.name}">{text}</p>
+      }
+    }
   </section>
 }
 

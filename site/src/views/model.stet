@@ -40,7 +40,9 @@ view Filter(height: F64, bearing: F64) {
   </g>
 }
 
-fn circle_at(height: F64) -> List<Vector> { List.filled_by(48, i => on_circle(7.5 * F64(i), height)) }
+fn circle_at(height: F64) -> List<Vector> {
+  List.filled_by(48, i => on_circle(7.5 * F64(i), height))
+}
 
 fn on_circle(bearing: F64, height: F64) -> Vector {
   Vector { ..vector.toward(bearing, 90.0) * 0.9, z: height }

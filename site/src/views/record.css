@@ -1,4 +1,5 @@
 .record { grid-area: plot; gap: 0.6rem }
+.record :global(svg.plot) { max-width: 22rem; margin-inline: auto }
 header { display: flex; align-items: baseline; justify-content: space-between }
 p { font-size: 0.85rem; line-height: 1.4 }
 .goal { padding-top: 0.6rem; border-top: 1px solid var(--edge); font-size: 0.85rem; font-weight: 400 }

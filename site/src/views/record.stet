@@ -51,14 +51,18 @@ pub view Record() {
     <label class="goal">
       <span>
         if @count < goal {
-          "Measure {goal - @count} more for a full debrief"
+          "Aim for {goal} grains: {goal - @count} to go"
         } else {
-          "That's enough for a full debrief"
+          "That's enough to show a pattern"
         }
       </span>
       <progress max={goal} value={min(@count, goal)}></progress>
     </label>
-    <button class.primary={@count >= goal} disabled={@count == 0} on.click={screens.open(:debrief)}>
+    <button
+      class.primary={@count >= goal and lab.grain is none}
+      disabled={@count == 0}
+      on.click={screens.open(:debrief)}
+    >
       "See the debrief"
     </button>
     <footer>

@@ -28,3 +28,10 @@ text { fill: #b4c8d9; font-size: 12px; text-anchor: middle }
 .along { stroke: var(--amber) }
 
 .measured { fill: white; stroke: black; stroke-width: 1.5; pointer-events: none }
+
+/* On a phone the coach is under the stage, which has to stay in sight during a measurement. */
+@media (width < 46rem) {
+  .stage { width: 100% }
+  svg { max-width: max(15rem, 44svh); margin-inline: auto }
+  .stage:not(.exploring) { position: sticky; top: 0; z-index: 1; border-radius: 14px; background: var(--night) }
+}
