@@ -1,5 +1,7 @@
 import test_tabs { css, role, open_blank_tab, open_tab, wait }
-import ./helpers { black, fill_of, grain, open_lab, store_readings, set, eyepiece, text_of }
+import ./helpers {
+  black, fill_of, grain, open_lab, readings_of, store_readings, set, eyepiece, text_of,
+}
 
 with test_tabs
 
@@ -82,7 +84,7 @@ test "the guide's grain is dark, lit, dark and lit, as its four lessons say" {
 test "every screen fits a phone, where the stage stays in sight of the coach's buttons" {
   tab = open_lab()
   tab.resize(360, 740)
-  store_readings(tab, `[{"grain": 1, "turn": 0, "tilt": 0, "stance": "flat"}]`)
+  store_readings(tab, readings_of([1]))
   for screen in ["Debrief", "How it works", "Bench"] {
     tab.click(role(:tab, screen))
     expect not tab.overflows_horizontally(css("html"))
@@ -91,4 +93,11 @@ test "every screen fits a phone, where the stage stays in sight of the coach's b
   tab.click(grain(47))
   tab.click("It's dark")
   expect tab.bounding_box(eyepiece()).y >= 0.0
+}
+
+test "clicking and typing at random breaks nothing" {
+  set_time_limit(2m)
+  tab = open_lab()
+  store_readings(tab, readings_of([3, 47, 3]))
+  tab.run_random_steps(80)
 }

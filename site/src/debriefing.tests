@@ -1,5 +1,5 @@
 import test_tabs { BrowserTab, css, role }
-import ./helpers { measure, open_lab, place_of, store_readings, text_of }
+import ./helpers { measure, open_lab, place_of, readings_of, store_readings, text_of }
 
 with test_tabs
 
@@ -71,6 +71,7 @@ test "choosing five large grains is exposed, and the repeated one counts once" {
   tab = debrief_of(mixed_work)
   expect text_of(tab, ".choice h2") == "You favored large grains"
   expect text_of(tab, ".thirds strong") == "0 | 0 | 5"
+  expect (tab.attribute(css(".thirds .bar:nth-child(8) span"), "style") else "").contains("100%")
   expect text_of(tab, ".choice p").starts_with("Your average grain has 3.5 times the area")
   expect text_of(tab, ".leans")
     .starts_with("Your grains truly lean 59° on average, and the whole slice 57°.")
@@ -80,11 +81,6 @@ test "choosing five large grains is exposed, and the repeated one counts once" {
   expect place_of(tab, "[data-axis='47'].chosen") == "translate(58.4 -37.9)"
 }
 
-fn notebook_of(grains: [Int]) -> Text {
-  readings = grains.map(grain => `{"turn": 0, "tilt": 0, "stance": "flat", "grain": ` + "{grain}}")
-  "[{readings.join(",")}]"
-}
-
 test "other choices of grains get other findings" {
   (grains, title, thirds) = each(
     ([88, 77, 82, 48, 33], "You favored small grains", "5 | 0 | 0"),
@@ -92,7 +88,7 @@ test "other choices of grains get other findings" {
     ([47, 25, 19, 1, 47, 47], "Too few to judge your choice", "0 | 0 | 4"),
   )
 
-  tab = debrief_of(notebook_of(grains))
+  tab = debrief_of(readings_of(grains))
   expect text_of(tab, ".choice h2") == title
   expect text_of(tab, ".thirds strong") == thirds
 }

@@ -52,3 +52,10 @@ pub fn place_of(tab: BrowserTab, selector: Str) -> Text {
 pub fn store_readings(tab: BrowserTab, readings: Str) {
   tab.store(:local, "notebooks", `{"notebooks": {"young/1": ` + readings + "}}")
 }
+
+// A careless reading of each of these grains, as JSON.
+pub fn readings_of(grains: [Int]) -> Text {
+  readings =
+    grains.map(number => `{"turn": 0, "tilt": 0, "stance": "flat", "grain": ` + "{number}}")
+  "[{readings.join(",")}]"
+}

@@ -1,6 +1,8 @@
 // Grain 47's axis is at bearing 57 and leans by 59, so it runs left to right at a turn of 33.
 import test_tabs { css, open_tab, role, wait }
-import ./helpers { answer, grain, measure, open_lab, place_of, set, eyepiece, text_of }
+import ./helpers {
+  answer, grain, measure, open_lab, place_of, readings_of, store_readings, set, eyepiece, text_of,
+}
 
 with test_tabs
 
@@ -121,4 +123,18 @@ test "the trace shows the meter's level at just the settings that were tried in 
   expect tab.count(css("[data-setting]")) == 0
   set(tab, "Tilt", -10)
   expect tab.count(css("[data-setting]")) == 11
+}
+
+test "a random pick goes to a grain that hasn't been measured, until there are none" {
+  tab = open_lab()
+  others = List.filled_by(90, i => i + 1).filter(number => number != 47)
+  store_readings(tab, readings_of(others))
+  tab.click("Pick one at random")
+  expect text_of(tab, ".grain-name") == "Grain 47"
+  measure(tab, 47, 33, 31, "It shines")
+  expect tab.is_disabled("Pick one at random")
+
+  tab.click("See the debrief")
+  expect text_of(tab, ".choice h2") == "No clear preference for size"
+  expect text_of(tab, ".thirds strong") == "30 | 30 | 30"
 }

@@ -43,3 +43,12 @@ test "advice about one step isn't left on show in another" {
   tab.click("Back")
   expect text_of(tab, ".advice") == ""
 }
+
+test "the debrief says that the tutor helped" {
+  tab = open_lab()
+  tab.click(grain(47))
+  _ = ask(tab)
+  for label in ["It's dark", "It stays dark", "It's dark", "It shines"] { answer(tab, label) }
+  tab.click("See the debrief")
+  expect text_of(tab, ".basis").ends_with("The tutor helped with 1 grain.")
+}
