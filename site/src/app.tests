@@ -101,3 +101,22 @@ test "clicking and typing at random breaks nothing" {
   store_readings(tab, readings_of([3, 47, 3]))
   tab.run_random_steps(80)
 }
+
+test "a grain's light follows the stage as it's drawn, and doesn't run ahead to the dial" {
+  tab = open_lab()
+  tab.set_frame_rate(60)
+  tab.type(css("input[aria-label=Turn]"), "33")
+  wait(50ms)
+  expect text_of(tab, ".turn-angle") == "33°" and fill_of(tab, 47) != black
+  wait(1s)
+  expect fill_of(tab, 47) == black
+}
+
+test "a measured grain's dot is on that grain, even a tiny one at the rim" {
+  tab = open_lab()
+  store_readings(tab, readings_of([88]))
+  set(tab, "Turn", 100)
+  (dot, shape) = (tab.bounding_box(css(".measured")), tab.bounding_box(grain(88)))
+  expect shape.x < dot.x + dot.width / 2.0 < shape.x + shape.width
+  expect shape.y < dot.y + dot.height / 2.0 < shape.y + shape.height
+}

@@ -79,6 +79,9 @@ test "choosing five large grains is exposed, and the repeated one counts once" {
   expect tab.count(css(".cell.quarter_turn:is([data-cell='1'], [data-cell='27'])")) == 2
   expect tab.count(css("[data-axis]")) == 90 and tab.count(css("[data-axis].chosen")) == 5
   expect place_of(tab, "[data-axis='47'].chosen") == "translate(58.4 -37.9)"
+  expect tab.attribute(css("[data-axis='47']"), "r") == "6.7"
+  expect text_of(tab, ".leans")
+    .ends_with("Here size has no bearing on lean, but in the deep ice it does.")
 }
 
 test "other choices of grains get other findings" {
@@ -119,4 +122,13 @@ test "measuring a grain again replaces its mistake, and adds no row" {
   expect text_of(tab, ".debrief h2")
     .starts_with("2 of 5 grains on target | 1 quarter-turn mistake |")
   expect tab.count(css("tbody .verdict")) == 5
+}
+
+// Grain 19 leans by 84° toward 313°, and the second reading takes it 8° further, past flat.
+test "a reading from beyond the plot's rim is marked by the axis's nearer end, with a note" {
+  tab = debrief_of(`[{"grain": 19, "turn": 137, "tilt": 6, "stance": "flat"}]`)
+  expect tab.count(css(".mistakes small")) == 0
+  store_readings(tab, `[{"grain": 19, "turn": 137, "tilt": -2, "stance": "flat"}]`)
+  expect text_of(tab, "tbody td").contains("133°, 88° | 313°, 84° | 8°")
+  expect tab.count(css(".mistakes small")) == 1
 }

@@ -11,6 +11,7 @@ test "a student who does as the coach says sees what it describes, and records t
   tab.click(grain(47))
   set(tab, "Turn", 303)
   expect text_of(tab, ".level") == "Dark · 0"
+  expect (tab.attribute(css(".meter .bar span"), "style") else "").contains(" 0%")
   answer(tab, "It's dark")
 
   set(tab, "Tilt", 30)
@@ -23,6 +24,7 @@ test "a student who does as the coach says sees what it describes, and records t
   answer(tab, "It's dark")
 
   expect text_of(tab, ".level").starts_with("Lit")
+  expect place_of(tab, ".filters") == "rotate(45.0)"
   answer(tab, "It shines")
   expect tab.is_visible("Grain 47 is on the plot, at bearing 57°, lean 59°.")
 }

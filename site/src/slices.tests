@@ -77,3 +77,14 @@ test "a notebook that names a grain which doesn't exist is set aside" {
   measure(tab, 47, 33, 31, "It shines")
   expect text_of(tab, ".count") == "1 grain"
 }
+
+test "Undo takes back a reading of this slice, and of no other" {
+  tab = open_lab()
+  measure(tab, 47, 33, 31, "It shines")
+  choose_slice(tab, "2")
+  measure(tab, 1, 0, 0, "It shines")
+  tab.click("Undo last reading")
+  expect text_of(tab, ".count") == "0 grains"
+  choose_slice(tab, "1")
+  expect text_of(tab, ".count") == "1 grain"
+}
