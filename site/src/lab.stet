@@ -1,10 +1,10 @@
 // The state of the bench, and all that a student can do to it.
 import ./archive
-import ./rules/slice { GrainNumber }
 import ./rules/bench { Answer, Bench, Dial }
 import ./rules/notebook
-import ./rules/reading { Stance }
 import ./rules/pose { Pose }
+import ./rules/reading { Stance }
+import ./rules/slice { GrainNumber }
 import ./rules/trace
 import ./rules/tutor { Advice }
 
@@ -24,6 +24,21 @@ pub var swept = Set<Int>()
 
 // What the tutor has said about this step, until the student moves the stage.
 pub var advice: Advice? = none
+
+// A measurement belongs to the slice that it began on.
+task change_slice {
+  restart on archive.core, archive.number
+
+  @bench.cancel()
+}
+
+// The trace and the tutor's advice belong to one step.
+task begin_step {
+  restart on @bench.step, @bench.grain
+
+  @swept = Set<Int>()
+  dismiss_tutor()
+}
 
 task follow_bench {
   restart on @bench.pose()
@@ -55,20 +70,6 @@ fn move(dial: Dial, degrees: Int) {
   if dial == :turn { @bench.turn_to(degrees) } else { @bench.tilt_to(degrees) }
   if dial != @bench.main_dial() { return }
   for setting in trace.passed(dial, from, @bench.setting(dial)) { @swept.add(setting) }
-}
-
-// A measurement belongs to the slice that it began on.
-task change_slice {
-  restart on archive.core, archive.number
-
-  @bench.cancel()
-}
-
-task begin_step {
-  restart on @bench.step, @bench.grain
-
-  @swept = Set<Int>()
-  dismiss_tutor()
 }
 
 pub fn nudge(dial: Dial, degrees: Int) { set(dial, @bench.setting(dial) + degrees) }

@@ -6,7 +6,15 @@ header { display: flex; gap: 0.6rem; align-items: center; margin-block: -0.3rem 
 header .muted { flex: 1; text-align: end }
 
 .progress { display: flex; gap: 4px }
-.progress span { flex: 1; height: 4px; border-radius: 2px; background: var(--edge); transition: background 0.3s }
+
+.progress span {
+  flex: 1;
+  height: 4px;
+  border-radius: 2px;
+  background: var(--edge);
+  transition: background 0.3s;
+}
+
 .progress .reached { background: var(--ice) }
 
 .instruction { display: grid; gap: 0.4rem; align-content: start; min-height: 7.8rem }

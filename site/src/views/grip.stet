@@ -4,7 +4,7 @@ import ../rules/slice { GrainNumber }
 import ../rules/vector { Vector }
 
 // A press that strays by fewer pixels than this is still a tap.
-const slack = 5.0
+const slack = 8.0
 
 // Dragging across the whole stage tilts it by this many degrees.
 const tilt_per_width = 140.0

@@ -4,7 +4,14 @@ header h2 { font-size: clamp(1.8rem, 4vw, 2.6rem); line-height: 1.1 }
 h3 { font-family: var(--font-heading); font-size: 1.25rem }
 p { color: #c5d5e2 }
 
-ol, .notes { display: grid; grid-template-columns: repeat(auto-fit, minmax(min(100%, 16rem), 1fr)); gap: 1.25rem; margin: 0; padding: 0 }
+ol, .notes {
+  display: grid;
+  grid-template-columns: repeat(auto-fit, minmax(min(100%, 16rem), 1fr));
+  gap: 1.25rem;
+  margin: 0;
+  padding: 0;
+}
+
 .notes { grid-template-columns: repeat(auto-fit, minmax(min(100%, max(20rem, 40%)), 1fr)) }
 .keys { grid-column: 1 / -1 }
 .keys :global(dl) { display: block; columns: 17rem; column-gap: 2.5rem }

@@ -5,9 +5,24 @@
   align-items: center;
 }
 
-.swatch { grid-area: swatch; width: 2.6rem; aspect-ratio: 1; border: 2px solid white; border-radius: 50% }
+.swatch {
+  grid-area: swatch;
+  width: 2.6rem;
+  aspect-ratio: 1;
+  border: 2px solid white;
+  border-radius: 50%;
+}
+
 .name { color: var(--faint) }
 .level { font-weight: 600; font-variant-numeric: tabular-nums }
 .is-dark { color: var(--ice) }
-.bar { grid-area: bar; height: 0.5rem; overflow: hidden; border-radius: 1rem; background: var(--well) }
+
+.bar {
+  grid-area: bar;
+  height: 0.5rem;
+  overflow: hidden;
+  border-radius: 1rem;
+  background: var(--well);
+}
+
 .bar span { display: block; height: 100%; background: #e8f3fa }

@@ -2,5 +2,14 @@
 path { fill: none; stroke: currentColor; stroke-dasharray: 2 2 }
 .truth { fill: none; stroke: currentColor }
 .answer { fill: currentColor }
-text { font-size: 8px; font-weight: 600; text-anchor: middle; stroke: var(--well); stroke-width: 2; paint-order: stroke }
+
+text {
+  font-size: 8px;
+  font-weight: 600;
+  text-anchor: middle;
+  stroke: var(--well);
+  stroke-width: 2;
+  paint-order: stroke;
+}
+
 .finding { padding-left: 0.7rem; border-left: 3px solid var(--verdict) }

@@ -2,7 +2,14 @@
 .record :global(svg.plot) { max-width: 22rem; margin-inline: auto }
 header { display: flex; align-items: baseline; justify-content: space-between }
 p { font-size: 0.85rem; line-height: 1.4 }
-.goal { padding-top: 0.6rem; border-top: 1px solid var(--edge); font-size: 0.85rem; font-weight: 400 }
+
+.goal {
+  padding-top: 0.6rem;
+  border-top: 1px solid var(--edge);
+  font-size: 0.85rem;
+  font-weight: 400;
+}
+
 footer { display: flex; justify-content: space-between; margin: 0 -0.5rem -0.4rem }
 
 .recorded { fill: #e8f3fa; stroke: var(--well); stroke-width: 0.8 }

@@ -4,7 +4,15 @@
   width: min(100%, max(20rem, 100dvh - 7.5rem));
 }
 
-svg { display: block; width: 100%; overflow: visible; user-select: none; touch-action: none; cursor: grab }
+svg {
+  display: block;
+  width: 100%;
+  overflow: visible;
+  user-select: none;
+  touch-action: none;
+  cursor: grab;
+}
+
 svg:active { cursor: grabbing }
 :is(.testing, .sloping) svg { cursor: ew-resize }
 .deciding svg { cursor: default }
@@ -20,7 +28,14 @@ text { fill: #b4c8d9; font-size: 12px; text-anchor: middle }
 .grain { stroke: #222c37; stroke-width: 1; stroke-linejoin: round }
 :is(.exploring, .darkening) svg:not(:active) .grain { cursor: pointer }
 
-.highlight { fill: none; stroke: white; stroke-width: 2.5; stroke-linejoin: round; pointer-events: none }
+.highlight {
+  fill: none;
+  stroke: white;
+  stroke-width: 2.5;
+  stroke-linejoin: round;
+  pointer-events: none;
+}
+
 .highlight .shadow { stroke: black; stroke-width: 6 }
 .needle { stroke-width: 4; stroke-linecap: round }
 .highlight .needle.shadow { stroke-width: 9 }
@@ -33,5 +48,12 @@ text { fill: #b4c8d9; font-size: 12px; text-anchor: middle }
 @media (width < 46rem) {
   .stage { width: 100% }
   svg { max-width: max(15rem, 44svh); margin-inline: auto }
-  .stage:not(.exploring) { position: sticky; top: 0; z-index: 1; border-radius: 14px; background: var(--night) }
+
+  .stage:not(.exploring) {
+    position: sticky;
+    top: 0;
+    z-index: 1;
+    border-radius: 14px;
+    background: var(--night);
+  }
 }
