@@ -53,7 +53,7 @@ test "a click picks a grain, and levels the stage" {
   tab = open_lab()
   set(tab, "Tilt", 20)
   tab.click(grain(47))
-  expect tab.attribute(css(".highlight .shadow"), "d") == tab.attribute(grain(47), "d")
+  expect tab.attribute(css(".highlight > path.shadow"), "d") == tab.attribute(grain(47), "d")
   expect text_of(tab, ".grain-name") == "Grain 47"
   wait(1s)
   expect tab.attribute(css(".slice"), "transform") == "matrix(1.0000 0.0000 0.0000 1.0000 0.0 0.0)"

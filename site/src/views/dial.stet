@@ -15,7 +15,12 @@ pub view DialControl(dial: Dial) {
       <output class="{dial.name}-angle">"{@setting}°"</output>
       <Nudge dial={dial} degrees={1}/>
     </div>
-    if lab.grain is some(grain) { <TraceChart grain={grain} dial={dial}/> }
+    if lab.grain is some(grain) {
+      <div class="chart">
+        <TraceChart grain={grain} dial={dial}/>
+        if lab.swept.size == 0 { <small>"Its light is traced here as you {dial.name}"</small> }
+      </div>
+    }
     <input
       type="range"
       aria-label={dial.label}

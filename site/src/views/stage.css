@@ -37,6 +37,13 @@ text { fill: #b4c8d9; font-size: 12px; text-anchor: middle }
 }
 
 .highlight .shadow { stroke: black; stroke-width: 6 }
+.locator { stroke-width: 1.5; animation: close-in 0.5s ease-out }
+.highlight .locator.shadow { stroke-width: 4 }
+
+@keyframes close-in {
+  from { scale: 3.5; opacity: 0 }
+}
+
 .needle { stroke-width: 4; stroke-linecap: round }
 .highlight .needle.shadow { stroke-width: 9 }
 .across { stroke: var(--ice) }

@@ -68,7 +68,7 @@ pub view Stage() {
         for entry in archive.entries key entry.reading.grain {
           <Dot grain={archive.slice.grain(entry.reading.grain)}/>
         }
-        if lab.grain is some(grain) { <Highlight grain={grain}/> }
+        if lab.grain is some(grain) { <Highlight key={grain.number} grain={grain}/> }
       </g>
     </svg>
   </div>
@@ -87,11 +87,7 @@ view GrainShape(grain: Grain, on.press) {
 }
 
 view Dot(grain: Grain) {
-  <circle
-    class="measured"
-    r="4"
-    transform="translate({drawing.coordinates(grain.cell.center * slice_radius)})"
-  />
+  <circle class="measured" r="4" transform="translate({middle_of(grain)})"/>
 }
 
 view Highlight(grain: Grain) {
@@ -102,7 +98,7 @@ view Highlight(grain: Grain) {
     <path class="shadow" d={@shape}/>
     <path d={@shape}/>
     match lab.bench.step {
-      :exploring | :darkening => {}
+      :exploring | :darkening => <Locator grain={grain}/>
       :testing => {
         <Needle grain={grain} bearing={@across} class="across"/>
         <Needle grain={grain} bearing={@across + 90} class="along"/>
@@ -112,15 +108,28 @@ view Highlight(grain: Grain) {
   </g>
 }
 
+fn middle_of(grain: Grain) -> Text { drawing.coordinates(grain.cell.center * slice_radius) }
+
+// The radius of a circle that just clears the grain.
+fn clearance(grain: Grain) -> F64 {
+  reach = grain.cell.outline.map(corner => (corner - grain.cell.center).length()).max() else 0.0
+  reach * slice_radius + 4.0
+}
+
+// A ring that closes in on a grain, since a tiny one that was picked at random is hard to find.
+view Locator(grain: Grain) {
+  <g transform="translate({middle_of(grain)})">
+    <circle class="locator shadow" r={clearance(grain) + 6.0}/>
+    <circle class="locator" r={clearance(grain) + 6.0}/>
+  </g>
+}
+
 // A line through a grain, with a gap in it so that the grain's own light isn't hidden.
 view Needle(grain: Grain, bearing: Int, ...g) {
-  live reach =
-    grain.cell.outline.map(corner => (corner - grain.cell.center).length()).max() else 0.0
-  live gap = @reach * slice_radius + 4.0
+  live gap = clearance(grain)
   live shape = "M0 {@gap} v42 M0 {-@gap} v-42"
-  live middle = drawing.coordinates(grain.cell.center * slice_radius)
 
-  <g transform="translate({@middle}) rotate({bearing})" ...>
+  <g transform="translate({middle_of(grain)}) rotate({bearing})" ...>
     <path class="needle shadow" d={@shape}/>
     <path class="needle" d={@shape}/>
   </g>
