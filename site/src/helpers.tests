@@ -33,15 +33,32 @@ pub fn answer(tab: BrowserTab, label: Str) {
   wait(1s)
 }
 
-// Goes through all four steps, taking the turn to be the right one of the two.
-pub fn measure(tab: BrowserTab, number: Int, turn: Int, tilt: Int, last_answer: Str) {
+// Asks the tutor, and returns its advice.
+pub fn ask(tab: BrowserTab) -> Text {
+  tab.click("Show me")
+  wait(3s)
+  text_of(tab, ".advice")
+}
+
+// Picks a grain, and leaves step 1 at this turn.
+pub fn start_tilt_test(tab: BrowserTab, number: Int, turn: Int) {
   tab.click(grain(number))
   set(tab, "Turn", turn)
   answer(tab, "It's dark")
-  answer(tab, "It stays dark")
+}
+
+// Goes through steps 3 and 4.
+pub fn finish(tab: BrowserTab, tilt: Int, last_answer: Str) {
   set(tab, "Tilt", tilt)
   answer(tab, "It's dark")
   answer(tab, last_answer)
+}
+
+// Goes through all four steps, taking the turn to be the right one of the two.
+pub fn measure(tab: BrowserTab, number: Int, turn: Int, tilt: Int, last_answer: Str) {
+  start_tilt_test(tab, number, turn)
+  answer(tab, "It stays dark")
+  finish(tab, tilt, last_answer)
 }
 
 pub fn place_of(tab: BrowserTab, selector: Str) -> Text {

@@ -1,13 +1,7 @@
-import test_tabs { BrowserTab, wait }
-import ./helpers { answer, grain, open_lab, set, text_of }
+import test_tabs { wait }
+import ./helpers { answer, ask, grain, open_lab, set, text_of }
 
 with test_tabs
-
-fn ask(tab: BrowserTab) -> Text {
-  tab.click("Show me")
-  wait(3s)
-  text_of(tab, ".advice")
-}
 
 test "Show me leads through every step to the true axis" {
   tab = open_lab()
