@@ -136,3 +136,29 @@ pub fn Bench.go_back(edit self) {
     :deciding => @step = :sloping
   }
 }
+
+// The bench after a student answers this step, tries these settings in the next, and presses Back.
+spec fn taken_back(before: Bench, lit_up: Bool, settings: [Int]) -> Bench {
+  var bench = before
+  if bench.step == :testing { bench.answer_test(lit_up) } else { bench.confirm_dark() }
+  for degrees in settings {
+    bench.turn_to(degrees)
+    bench.tilt_to(degrees)
+  }
+
+  bench.go_back()
+  bench
+}
+
+// An answer that's taken back leaves nothing behind that could reach the recorded axis. The whole
+// bench is compared, so this covers a field that's added later too.
+pub proof fn back_takes_back_any_answer(before: Bench, lit_up: Bool, settings: [Int]) {
+  require before.step is :darkening | :testing | :sloping
+
+  spec after = taken_back(before, lit_up, settings)
+  spec tilt = if before.step == :testing { 0 } else { before.tilt }
+  claim identical(after, Bench { ..before, tilt, test_tilt: after.test_tilt })
+
+  // The tilt test's furthest tilt still counts, unless it's step 1 that's answered again.
+  claim if before.step != :darkening { after.test_tilt == before.test_tilt }
+}
