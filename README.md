@@ -16,6 +16,8 @@ Drag the slice round, click a grain, and follow the coach:
 3. Tilt until it's dark again, which gives the axis's slope.
 4. Say whether it's black or shines. The axis then goes on the circular plot.
 
+**Back** takes back the last answer, with the quarter turn that "It lights up" gives the stage. How far you tilted in step 2 still counts in the debrief, unless you go back to step 1.
+
 **Show me** does the moving for any step. After a dozen grains, open the **Debrief**, which reveals the true axes, names your mistakes, and says whether you favored large grains. **How it works** explains the optics and lists the keys.
 
 There are three cores, each with 999 slices. The same core and number give everyone the same slice, so a class can share one. The browser keeps a notebook for each.
@@ -29,6 +31,10 @@ There are three cores, each with 999 slices. The same core and number give every
 **Opposite ends of an axis are the same answer.**
 - Proved: two directions, in whole degrees, make the same axis exactly when they're the same or opposite. Readings that follow the two ends, half a turn apart, give the same axis. Every axis can be recorded within the stage's limits.
 - Only tested: the angle between two axes, and where an axis goes on the plot.
+
+**An answer that's taken back has no effect on the recorded axis.**
+- Proved: after an answer in step 1, 2 or 3, any turning or tilting, and Back, the bench is as it was when the answer was given. The exceptions are that step 2 comes back level, and that answering step 1 starts a new count of how far you tilted.
+- Only tested: that the button and its key do that, and the lines that are drawn afterward.
 
 **A grain that's measured several times appears once in the summary.**
 - Proved: the summary has every measured grain exactly once, with its latest reading.

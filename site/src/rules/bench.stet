@@ -39,11 +39,14 @@ pub type Bench {
   pub readonly turn: Bearing = 0,
   pub readonly tilt: Tilt = 0,
   test_tilt: Int = 0,
+  // How far the tilt test's answer turned the stage, which Back has to undo.
+  answer_turn: Bearing = 0,
   was_helped: Bool = false,
 }
   claim (@step == :exploring) == (@grain is none)
   // A dark position means nothing unless the stage is level.
   claim if @step == :darkening { @tilt == 0 }
+  claim @step is :sloping | :deciding or @answer_turn == 0
 
 pub fn Bench.new() -> Bench { Bench {} }
 
@@ -99,7 +102,8 @@ pub fn Bench.confirm_dark(edit self) {
 // A grain that lights up has its axis along the hinge, and a quarter turn lays it across.
 pub fn Bench.answer_test(edit self, lit_up: Bool) {
   if @step != :testing { return }
-  if lit_up { @turn = (@turn + 90) % 360 }
+  @answer_turn = if lit_up { 90 } else { 0 }
+  @turn = (@turn + @answer_turn) % 360
   @tilt = 0
   @step = :sloping
 }
@@ -132,7 +136,10 @@ pub fn Bench.go_back(edit self) {
   match @step {
     :exploring | :darkening => @cancel()
     :testing => self = Bench { ..self, step: :darkening, tilt: 0 }
-    :sloping => self = Bench { ..self, step: :testing, tilt: 0 }
+    :sloping => {
+      turn = (@turn - @answer_turn).floor_mod(360)
+      self = Bench { ..self, step: :testing, turn, tilt: 0, answer_turn: 0 }
+    }
     :deciding => @step = :sloping
   }
 }
