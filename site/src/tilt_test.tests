@@ -2,6 +2,7 @@
 // which leans by 84, at 47 and 137.
 import test_tabs { BrowserTab, css, wait }
 import ./helpers { answer, ask, finish, grain, open_lab, set, start_tilt_test, text_of }
+import ./rules/slice { GrainNumber, Slice }
 
 with test_tabs
 
@@ -42,4 +43,27 @@ test "if step 1 was left at 0, there's no warning, and Dim counts as lighting up
   expect hint(tab) == dim_counts
   set(tab, "Tilt", 45)
   expect text_of(tab, ".level") == "Dim · 10" and hint(tab) == dim_counts
+}
+
+type Quarter = Int where 0 <= it < 4
+type Miss = Int where -2 <= it <= 2
+
+test "near any grain's dark positions, the coach either warns or gives a rule that's right" (
+  number: GrainNumber,
+  quarter: Quarter,
+  miss: Miss,
+) {
+  truth = Slice(:young, 1).grain(number).axis
+  tab = open_lab()
+  tab.click(grain(number))
+  set(tab, "Turn", (90 * quarter - truth.bearing + miss).floor_mod(360))
+  left_at = tab.attribute(css(".meter .bar"), "aria-valuenow")?.to_int() else panic("no level")
+  tab.click("It's dark")
+  set(tab, "Tilt", 45)
+  expect hint(tab) == if left_at > 0 { warning_of(left_at) } else { dim_counts }
+
+  // An odd number of quarters lays the axis left to right, which is the right direction.
+  if left_at == 0 and truth.lean > 5 {
+    expect text_of(tab, ".level").starts_with("Dark") == (quarter % 2 == 1)
+  }
 }

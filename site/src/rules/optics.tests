@@ -58,3 +58,34 @@ test "the light agrees with a model of the two waves, from either end of the axi
     expect gap.red.abs() + gap.green.abs() + gap.blue.abs() < 1e-6
   }
 }
+
+// Turning the stage only adds to the axis's bearing, so one bearing for each lean meets every case.
+test "from a meter at 0, the tilt test stays Dark just in the right direction, for leans of 6 to 88" {
+  for lean in 6..=88 {
+    truth = Axis(lean * 4, lean)
+    var directions_tried = Set<Bool>()
+    for turn in 0..360 {
+      if level(truth, Pose { turn: F64(turn) }) > 0 { continue }
+
+      // The right direction has the axis nearer to running left to right than up and down.
+      is_right = 45 < (truth.bearing + turn) % 180 < 135
+      levels = List.filled_by(91, i => level(truth, Pose { turn: F64(turn), tilt: F64(i - 45) }))
+      if is_right {
+        expect levels.all(seen => seen <= dark_level)
+      } else {
+        expect levels[0] > dark_level and levels[90] > dark_level
+      }
+
+      directions_tried.add(is_right)
+    }
+
+    expect directions_tried.size == 2
+  }
+}
+
+test "on a level stage, the meter reads the same a quarter turn on, so it gives no direction away" {
+  for lean in 0..=90 {
+    levels = List.filled_by(360, turn => level(Axis(lean * 3, lean), Pose { turn: F64(turn) }))
+    expect levels[..270] == levels[90..]
+  }
+}
