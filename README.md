@@ -16,6 +16,10 @@ Drag the slice round, click a grain, and follow the coach:
 3. Tilt until it's dark again, which gives the axis's slope.
 4. Say whether it's black or shines. The axis then goes on the circular plot.
 
+**Leave step 1 with the meter at 0,** and tilt fully each way. Then any reading above "Dark", even "Dim", counts as lighting up, and the coach says so. If you left it above 0, a faint glow can come in either direction, so step 2 gives that number and tells you to go back. The warning goes by the meter alone. It blocks nothing, and doesn't count as the tutor's help.
+
+That rule is for axes that lean by more than 5°. One that's more nearly upright reads 0 over a range of turns, so it may glow faintly in either direction, or in neither, with no warning.
+
 **Back** takes back the last answer, with the quarter turn that "It lights up" gives the stage. How far you tilted in step 2 still counts in the debrief, unless you go back to step 1.
 
 **Show me** does the moving for any step. After a dozen grains, open the **Debrief**, which reveals the true axes, names your mistakes, and says whether you favored large grains. **How it works** explains the optics and lists the keys.
@@ -27,6 +31,8 @@ There are three cores, each with 999 slices. The same core and number give every
 **Each grain keeps one true axis.** The compiler checks that other files can't change a slice's grains, and that cutting one uses neither the clock nor fresh randomness. That the same slice comes out on every visit is tested.
 
 **A grain's brightness follows from that axis and the stage.** One function works it out, and is given nothing else. Its answers are only tested, against a second model of the two light waves that shares its color chart and its rotations. It's also tested that the four steps find axes of every lean from the light alone.
+
+**From a meter at 0, the tilt test tells the two directions apart.** The meter stays "Dark" throughout in the right one, and rises above it at full tilt in the wrong one. That's only tested, at every turn and tilt, for each lean from 6° to 88°. It fails at 89° and 90°, but it's proved that no axis is drawn with a lean over 85°. The warning is only tested too.
 
 **Opposite ends of an axis are the same answer.**
 - Proved: two directions, in whole degrees, make the same axis exactly when they're the same or opposite. Readings that follow the two ends, half a turn apart, give the same axis. Every axis can be recorded within the stage's limits.

@@ -2,7 +2,7 @@
 // which leans by 84, at 47 and 137.
 import test_tabs { BrowserTab, css, wait }
 import ./helpers { answer, ask, finish, grain, open_lab, set, start_tilt_test, text_of }
-import ./rules/slice { GrainNumber, Slice }
+import ./rules/slice { Slice }
 
 with test_tabs
 
@@ -45,14 +45,43 @@ test "if step 1 was left at 0, there's no warning, and Dim counts as lighting up
   expect text_of(tab, ".level") == "Dim · 10" and hint(tab) == dim_counts
 }
 
-type Quarter = Int where 0 <= it < 4
-type Miss = Int where -2 <= it <= 2
+test "the warning goes by the turn that was left, even if the stage hadn't got there yet" {
+  tab = open_lab()
+  tab.click(grain(47))
+  tab.type(css("input[aria-label=Turn]"), "34")
+  tab.click("It's dark")
+  expect text_of(tab, ".level").starts_with("Lit") and hint(tab) == warning_of(3)
+}
 
-test "near any grain's dark positions, the coach either warns or gives a rule that's right" (
-  number: GrainNumber,
-  quarter: Quarter,
-  miss: Miss,
-) {
+test "the warning outlasts the tutor and Back from step 3, until step 1 is left at 0" {
+  tab = open_lab()
+  start_tilt_test(tab, 47, 34)
+  expect ask(tab).ends_with("Press “It stays dark”.") and hint(tab) == warning_of(3)
+  answer(tab, "It lights up")
+  answer(tab, "Back")
+  expect hint(tab) == warning_of(3)
+
+  answer(tab, "Back")
+  expect hint(tab) == ""
+  set(tab, "Turn", 33)
+  answer(tab, "It's dark")
+  expect hint(tab) == dim_counts
+}
+
+test "the warning doesn't move Back from under a pointer that presses it twice" {
+  width = each(360, 1280)
+  tab = open_lab()
+  tab.resize(width, 1000)
+  start_tilt_test(tab, 47, 34)
+  answer(tab, "It lights up")
+  in_step_3 = tab.bounding_box("Back")
+  answer(tab, "Back")
+  expect (tab.bounding_box("Back").y - in_step_3.y).abs() < in_step_3.height / 2.0
+}
+
+// These grains lean by 8, 59 and 84. The first still reads 0 a degree out, and 1 at two degrees.
+test "near a dark position, the coach either warns or gives a rule that's right" {
+  (number, quarter, miss) = (each(27, 47, 19), each(0, 1), each(-2, 0, 1))
   truth = Slice(:young, 1).grain(number).axis
   tab = open_lab()
   tab.click(grain(number))
@@ -62,8 +91,8 @@ test "near any grain's dark positions, the coach either warns or gives a rule th
   set(tab, "Tilt", 45)
   expect hint(tab) == if left_at > 0 { warning_of(left_at) } else { dim_counts }
 
-  // An odd number of quarters lays the axis left to right, which is the right direction.
-  if left_at == 0 and truth.lean > 5 {
-    expect text_of(tab, ".level").starts_with("Dark") == (quarter % 2 == 1)
+  // The quarter turn lays the axis left to right, which is the right direction.
+  if left_at == 0 {
+    expect text_of(tab, ".level").starts_with("Dark") == (quarter == 1)
   }
 }

@@ -3,6 +3,8 @@ import icons { Icon }
 import ../archive
 import ../lab
 import ../rules/bench { Step }
+import ../rules/optics
+import ../rules/pose { Pose }
 import ../rules/slice { Grain }
 import ./dial { DialControl }
 import ./meter { Meter }
@@ -60,6 +62,7 @@ view Measuring(grain: Grain) {
     } else {
       <p>{wording.instruction(@step)}</p>
     }
+    if @step == :testing { <Glow grain={grain}/> }
   </div>
   <Meter grain={grain}/>
   if @step != :deciding { <DialControl dial={lab.bench.main_dial()}/> }
@@ -72,6 +75,14 @@ view Measuring(grain: Grain) {
       <Icon name={icons.lightbulb}/>"Show me"
     </button>
   </footer>
+}
+
+// How far a faint glow can be trusted in the tilt test.
+view Glow(grain: Grain) {
+  // Step 2 can't turn the stage, so this is the meter's level at the turn where step 1 was left.
+  live left_at = optics.level(grain.axis, Pose { turn: F64(lab.bench.turn) })
+
+  <p class="glow" class.doubtful={@left_at > 0}>{wording.glow(@left_at)}</p>
 }
 
 view Answers(step: Step) {

@@ -1,6 +1,7 @@
 // What the coach says.
 import ../rules/axis { Axis }
 import ../rules/bench { Answer, Step }
+import ../rules/optics { Level }
 import ../rules/tutor { Advice }
 
 pub fn direction(axis: Axis) -> Text { "bearing {axis.bearing}°, lean {axis.lean}°" }
@@ -21,6 +22,11 @@ pub fn instruction(step: Step) -> Str {
     :sloping => "The axis now runs left to right, but how steeply? The stage has nodded back to relight the grain. Tilt until it's as black as it gets."
     :deciding => "The filters have swung by 45°. If the grain is still black, its axis points straight at you. If it shines, the axis lies flat across your view."
   }
+}
+
+pub fn glow(left_at: Level) -> Text {
+  if left_at == 0 { return "Any reading above “Dark”, even “Dim”, counts as lighting up." }
+  "The meter read {left_at} in step 1, so a faint glow may mislead. Go back and turn until it reads 0."
 }
 
 pub table label(answer: Answer) -> Str {
