@@ -1,6 +1,6 @@
 // Whether all of the debrief's table can be seen without scrolling sideways.
 import test_tabs { BrowserTab, css, role, wait }
-import ./helpers { open_lab, store_readings }
+import ./helpers { open_lab, readings_of, store_readings }
 
 with test_tabs
 
@@ -16,13 +16,13 @@ fn expect_whole(tab: BrowserTab, width: Int) {
   tab.resize(width, 800)
   wait(200ms)
 
-  // The page, the box that the table scrolls in, and each cell, which would end its text in "…".
-  for holder in ["html", ".grains :has(> table)", ".grains td", ".grains td button"] {
+  // Each of these could hide something: by scrolling, or by ending its text in "…".
+  for holder in ["html", ".grains :has(> table)", ".grains :is(td, th:not(:last-child), button)"] {
     expect not tab.overflows_horizontally(css(holder))
   }
 
   panel = tab.bounding_box(css(".grains"))
-  for part in tab.bounding_boxes(css(".grains :is(td, td button)")) {
+  for part in tab.bounding_boxes(css(".grains :is(td, th, button)")) {
     expect panel.x <= part.x and part.x + part.width <= panel.x + panel.width
   }
 }
@@ -34,4 +34,19 @@ test "every value and button is whole on a phone, a tablet and a laptop" {
   expect_whole(tab, each(390, 768, 1024, 1280))
   expect tab.is_visible("Upright and flat swapped")
   expect tab.bounding_boxes(css(".grains td")).size == 3 * 8
+}
+
+// Grain 19's row has the longest verdict and the longest angles.
+test "a full notebook's table is whole at every width, from a small phone to a wide screen" {
+  set_time_limit(2m)
+  tab = open_lab()
+  careless = readings_of(List.filled_by(90, i => i + 1))
+  swapped = `,{"grain": 19, "turn": 137, "tilt": 10, "stance": "upright"}]`
+  store_readings(tab, careless.replace("]", swapped))
+  tab.click(role(:tab, "Debrief"))
+  for width in 320..=1600 by 20 { expect_whole(tab, width) }
+
+  // The columns have the least room where they've only just taken over from the cards.
+  for width in 765..=835 { expect_whole(tab, width) }
+  expect tab.is_visible("Upright and flat swapped")
 }
