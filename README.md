@@ -50,7 +50,7 @@ There are three cores, each with 999 slices. The same core and number give every
 - Proved: a reading that was taken within 15° of the wrong dark position is marked as a quarter turn out, unless it's on target anyway or the axis is within 5° of upright. One that was taken within 45° of the right position never is.
 - Only tested: the other two kinds of mistake, the debrief's wording, and the finding about size. That's a rank-sum test, which needs five grains. It calls about one fair pick in twenty a preference for large grains, and as many a preference for small ones.
 
-The page tests also cover dragging and touch, the keys, saving, two tabs at once and a phone's screen.
+The page tests also cover dragging and touch, the keys, saving, two tabs at once and a phone's screen. They check that the debrief's table is whole, with no scrolling sideways, at widths from 320 to 1600 pixels. Its rows become cards where the columns wouldn't fit.
 
 ## Choices that the brief left open
 

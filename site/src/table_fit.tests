@@ -25,6 +25,14 @@ fn expect_whole(tab: BrowserTab, width: Int) {
   for part in tab.bounding_boxes(css(".grains :is(td, th, button)")) {
     expect panel.x <= part.x and part.x + part.width <= panel.x + panel.width
   }
+
+  // A heading that wraps has to stay in its row. Cards have no such row.
+  if tab.is_visible(css(".grains th")) {
+    row = tab.bounding_box(css(".grains thead"))
+    for words in tab.bounding_boxes(css(".grains th button *")) {
+      expect row.y <= words.y and words.y + words.height <= row.y + row.height
+    }
+  }
 }
 
 test "every value and button is whole on a phone, a tablet and a laptop" {
@@ -38,7 +46,7 @@ test "every value and button is whole on a phone, a tablet and a laptop" {
 
 // Grain 19's row has the longest verdict and the longest angles.
 test "a full notebook's table is whole at every width, from a small phone to a wide screen" {
-  set_time_limit(2m)
+  set_time_limit(5m)
   tab = open_lab()
   careless = readings_of(List.filled_by(90, i => i + 1))
   swapped = `,{"grain": 19, "turn": 137, "tilt": 10, "stance": "upright"}]`
@@ -47,6 +55,6 @@ test "a full notebook's table is whole at every width, from a small phone to a w
   for width in 320..=1600 by 20 { expect_whole(tab, width) }
 
   // The columns have the least room where they've only just taken over from the cards.
-  for width in 765..=835 { expect_whole(tab, width) }
+  for width in 765..=860 { expect_whole(tab, width) }
   expect tab.is_visible("Upright and flat swapped")
 }

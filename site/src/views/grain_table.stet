@@ -54,14 +54,14 @@ fn measure_again(grain: GrainNumber) {
 pub view GrainTable(marks: List<Mark>) {
   live rows = marks.map(row_of)
   live columns = [
-    data_table.column("grain", "Grain", width: 90, cell_class: "card-top"),
-    data_table.column("verdict", "Verdict", width: 270, cell_class: "card-top"),
+    data_table.column("grain", "Grain", cell_class: "card-top"),
+    data_table.column("verdict", "Verdict", width: 210, cell_class: "card-top"),
     data_table.column("width", "Width"),
-    data_table.column("bearing", "Your bearing, lean", width: 180),
-    data_table.column("true_bearing", "True bearing, lean", width: 180),
+    data_table.column("bearing", "Your bearing, lean"),
+    data_table.column("true_bearing", "True bearing, lean"),
     data_table.column("error", "Error"),
     data_table.column("tries", "Readings"),
-    data_table.actions_column("Actions", width: 150),
+    data_table.actions_column("Actions", width: 130),
   ]
   live table =
     data_table.table(@rows, row => "{row.grain}", @columns, default_sort: "-error", is_paged: false)
@@ -73,7 +73,7 @@ pub view GrainTable(marks: List<Mark>) {
         <Icon name={icons.download}/>"Download as CSV"
       </button>
     </header>
-    <data_table.Table table={@table} label="Measured grains" style.max-height="80vh">
+    <data_table.Table table={@table} label="Measured grains" class="in-pane" style.max-height="80vh">
       view cell(row, field) { <Cell row={row} field={field}/> }
     </data_table.Table>
   </section>
