@@ -73,7 +73,12 @@ pub view GrainTable(marks: List<Mark>) {
         <Icon name={icons.download}/>"Download as CSV"
       </button>
     </header>
-    <data_table.Table table={@table} label="Measured grains" class="in-pane" style.max-height="80vh">
+    <data_table.Table
+      table={@table}
+      label="Measured grains"
+      class="in-pane"
+      style.max-height="80vh"
+    >
       view cell(row, field) { <Cell row={row} field={field}/> }
     </data_table.Table>
   </section>

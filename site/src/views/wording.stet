@@ -25,7 +25,10 @@ pub fn instruction(step: Step) -> Str {
 }
 
 pub fn glow(left_at: Level) -> Text {
-  if left_at == 0 { return "Any reading above “Dark”, even “Dim”, counts as lighting up." }
+  if left_at == 0 {
+    return "Any reading above “Dark”, even “Dim”, counts as lighting up."
+  }
+
   "The meter read {left_at} in step 1, so a faint glow may mislead. Go back and turn until it reads 0."
 }
 
