@@ -1,11 +1,16 @@
 // Steps and questions that the page tests share. The page opens on slice 1 of the young ice.
 import test_tabs { BrowserTab, css, open_tab, wait }
+import ./rules/core { Core }
 
 // The stage glides for the same time at any frame rate, and a low one makes the tests quick.
 pub fn open_lab() -> BrowserTab {
   tab = open_tab("/")
   tab.set_frame_rate(8)
   tab
+}
+
+pub fn choose_core(tab: BrowserTab, core: Core) {
+  tab.type("Core", "{core.title}, {core.depth} down")
 }
 
 pub const black = "#000000ff"

@@ -4,7 +4,7 @@ import ./rules/bench { Answer, Bench, Dial }
 import ./rules/notebook
 import ./rules/pose { Pose }
 import ./rules/reading { Stance }
-import ./rules/slice { GrainNumber }
+import ./rules/slice { Grain, GrainNumber }
 import ./rules/trace
 import ./rules/tutor { Advice }
 
@@ -12,7 +12,14 @@ import ./rules/tutor { Advice }
 const glide_time = 70.0
 
 pub var bench = Bench()
-pub live grain = @bench.grain.map(number => archive.slice.grain(number))
+
+// Written with `map`, this gave JavaScript that `stet build` couldn't check.
+pub live grain: Grain? = if @bench.grain is some(number) {
+  archive.slice.grain(number)
+} else {
+  none
+}
+
 pub live unmeasured = notebook.unmeasured(archive.readings)
 
 // Where the stage is at this instant, on its way to the bench's settings. The grains' shapes and
