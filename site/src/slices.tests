@@ -1,5 +1,10 @@
+import math { pi }
 import test_tabs { BrowserTab, css, role }
-import ./helpers { answer, fill_of, grain, measure, open_lab, store_readings, text_of }
+import ./helpers {
+  answer, choose_core, fill_of, grain, measure, open_lab, readings_of, store_readings, text_of,
+}
+import ./rules/core { Core }
+import ./rules/golden
 
 with test_tabs
 
@@ -87,4 +92,26 @@ test "Undo takes back a reading of this slice, and of no other" {
   expect text_of(tab, ".count") == "0 grains"
   choose_slice(tab, "1")
   expect text_of(tab, ".count") == "1 grain"
+}
+
+test "the page marks a saved notebook against the axes and sizes that its slice always has had" {
+  core = each(Core.all)
+  tab = open_lab()
+  every_grain = readings_of(List.filled_by(90, i => i + 1))
+  tab.store(:local, "notebooks", `{"notebooks": {"` + core.name + `/1": ` + every_grain + "}}")
+  choose_core(tab, core)
+  tab.click(role(:tab, "Debrief"))
+  tab.click("Download as CSV")
+  download = tab.downloads()[0].text()
+  rows = download.lines()
+  expect rows.size == 91
+  for i, line in golden.first_slice(core) {
+    [number, bearing, lean, area, ..] = line.split(',').list() else panic("the line is short")
+    row = rows[i + 1].split(',').list()
+    expect (row[0], row[4], row[5]) == (number, bearing, lean)
+
+    // The download rounds a width to a tenth of a millimeter, and golden/ rounds the area.
+    width = 2.0 * ((area.to_float() else panic("no area")) / pi).sqrt()
+    expect (row[1].to_float() else panic("no width")).is_near(width, 0.051)
+  }
 }

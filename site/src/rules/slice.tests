@@ -1,3 +1,6 @@
+import crc
+import ./golden
+
 fn mean_lean(slice: Slice, size: SizeClass) -> Int {
   slice.grains.filter(grain => grain.size_class() == size).sum(grain => Int(grain.axis.lean)) / 30
 }
@@ -32,9 +35,35 @@ test "in flowing ice, there's a flat direction that every axis avoids, but not i
   expect is_avoided == [true, false]
 }
 
-// Saved readings are marked against a slice that's cut again on each visit. If this test fails,
-// a change has moved the true axes out from under them.
+// Saved readings are marked against a slice that's cut again on each visit. If one of the tests
+// below fails, a change has moved the true axes out from under them.
 test "a slice is cut today as it always has been" {
   grains = Slice(:young, 1).grains
   expect [0, 46, 89].map(i => grains[i].axis) == [Axis(33, 66), Axis(57, 59), Axis(95, 75)]
+}
+
+// A grain as golden/ lists it.
+fn line_of(grain: Grain) -> Text {
+  place = grain.cell.center * 45.0
+  "{grain.number},{grain.axis.bearing},{grain.axis.lean},{grain.area.to_fixed(2)},{grain.rank},"
+    + "{place.x.to_fixed(2)},{place.y.to_fixed(2)}"
+}
+
+test "each core's first slice has the axes, sizes and places that it always has had" {
+  core = each(Core.all)
+  lines = golden.first_slice(core)
+  for i, grain in Slice(core, 1).grains { expect line_of(grain) == lines[i] }
+}
+
+test "so has every other slice" {
+  set_time_limit(2m)
+  (core, checksum) =
+    each((Core.young, 454_210_240), (Core.flowing, 476_754_377), (Core.deep, 2_664_057_955))
+
+  var sum: u32 = 0
+  for number in 1..=999 {
+    for grain in Slice(core, number).grains { sum = crc.crc32(sum, line_of(grain) + "\n") }
+  }
+
+  expect Int(sum) == checksum
 }
