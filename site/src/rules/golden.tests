@@ -1,5 +1,5 @@
-// The first slice of each core, as it was cut when notebooks were first saved. Students' readings are
-// marked against these, so don't write the files in golden/ again to make a test pass.
+// The first slice of each core, as it was cut when notebooks were first saved. Students' readings
+// are marked against these, so don't write the files in golden/ again to make a test pass.
 import ./core { Core }
 
 const young: Str = embed "golden/young-1.csv"
