@@ -11,7 +11,7 @@ pub live core = @label.value.core
 pub live number = @label.value.number
 pub live slice = Slice(@core, @number)
 
-live saved = storage.slot("notebooks", Shelf())
+live saved = storage.slot("notebooks", Shelf(), from_text: shelf.from_text)
 pub live readings = @saved.value.readings(@label.value)
 pub live entries = notebook.summarize(@readings)
 

@@ -1,6 +1,6 @@
 // The notebooks that the browser keeps. Each slice has its own, so a reading is never marked
 // against another slice's grain.
-import json { Json }
+import json { Json, RawJson }
 import ./core { Core }
 import ./reading { Reading }
 import ./slice { SliceNumber }
@@ -15,6 +15,28 @@ pub type Shelf { notebooks: Map<Text, List<Reading>> = Map() }
 pub Shelf is Json
 
 pub fn Shelf.new() -> Shelf { Shelf {} }
+
+// Reads a saved shelf, leaving out just the readings that make no sense. It's none if the text
+// isn't a shelf at all.
+pub fn from_text(text: Str) -> Shelf? {
+  // A shelf that was saved, and hasn't been damaged, reads back as it was.
+  claim every saved: Shelf {
+    if json.spells(text, saved) { result == saved }
+  }
+
+  if json.try_decode<Shelf>(text) is some(whole) { return whole }
+  damaged = try json.try_decode<UncheckedShelf>(text)
+  var shelf = Shelf()
+  for title, notebook in damaged.notebooks {
+    entries = json.try_decode<List<RawJson>>(notebook.text()) else continue
+    shelf.notebooks[title] = entries.filter_map(entry => json.try_decode<Reading>(entry.text()))
+  }
+
+  shelf
+}
+
+data UncheckedShelf { notebooks: Map<Text, RawJson> }
+UncheckedShelf is Json
 
 pub fn Shelf.readings(self, label: Label) -> List<Reading> { @notebooks.get(label.title()) else [] }
 

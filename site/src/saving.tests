@@ -1,0 +1,56 @@
+// What's left of the notebooks when some of what was saved can't be read.
+import test_tabs { BrowserTab }
+import ./helpers { choose_core, measure, open_lab, text_of }
+
+with test_tabs
+
+const one_bad_reading = `
+  {"notebooks": {
+    "young/1": [{"grain": 47, "turn": 33, "tilt": 31, "stance": "flat"}],
+    "deep/2": [
+      {"grain": 5, "turn": 60, "tilt": 20, "stance": "flat"},
+      {"grain": 91, "turn": 0, "tilt": 0, "stance": "flat"}
+    ]
+  }}
+  `
+
+fn open_with(saved: Str) -> BrowserTab {
+  tab = open_lab()
+  tab.store(:local, "notebooks", saved)
+  tab.reload()
+  tab
+}
+
+fn go_to_deep_2(tab: BrowserTab) {
+  choose_core(tab, :deep)
+  tab.type("Slice", "2")
+  tab.press("enter")
+}
+
+test "grain 91 in one notebook costs no other reading, of that slice or of another" {
+  tab = open_with(one_bad_reading)
+  expect tab.is_visible("Grain 47 is on the plot, at bearing 57°, lean 59°.")
+  go_to_deep_2(tab)
+  expect text_of(tab, ".count") == "1 grain"
+  expect tab.is_visible("Grain 5 is on the plot, at bearing 30°, lean 70°.")
+}
+
+test "the next save keeps those readings, and a copy of the text that had the bad one" {
+  tab = open_with(one_bad_reading)
+  measure(tab, 27, 76, 8, "It's black")
+  tab.reload()
+  expect text_of(tab, ".count") == "2 grains"
+  measure(tab, 1, 57, 24, "It shines")
+  go_to_deep_2(tab)
+  expect text_of(tab, ".count") == "1 grain"
+  expect tab.stored(:local, "notebooks.replaced") == one_bad_reading
+}
+
+test "text that isn't a shelf at all is set aside whole, and the page goes on" {
+  cut_short = one_bad_reading[..100]
+  tab = open_with(cut_short)
+  expect text_of(tab, ".count") == "0 grains"
+  measure(tab, 47, 33, 31, "It shines")
+  expect text_of(tab, ".count") == "1 grain"
+  expect tab.stored(:local, "notebooks.unread") == cut_short
+}
