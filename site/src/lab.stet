@@ -3,7 +3,6 @@ import ./archive
 import ./rules/bench { Answer, Bench, Dial }
 import ./rules/notebook
 import ./rules/pose { Pose }
-import ./rules/reading { Stance }
 import ./rules/slice { Grain, GrainNumber }
 import ./rules/trace
 import ./rules/tutor { Advice }
@@ -96,17 +95,7 @@ pub fn cancel() { @bench.cancel() }
 pub fn go_back() { @bench.go_back() }
 
 pub fn give(answer: Answer) {
-  match answer {
-    :dark => @bench.confirm_dark()
-    :stayed_dark => @bench.answer_test(false)
-    :lit_up => @bench.answer_test(true)
-    :upright => record(:upright)
-    :flat => record(:flat)
-  }
-}
-
-fn record(stance: Stance) {
-  if @bench.finish(stance) is some(reading) { archive.record(reading) }
+  if @bench.give(answer) is some(reading) { archive.record(reading) }
 }
 
 // The tutor does this step's moving, slowly enough to watch, and leaves the answer to the student.

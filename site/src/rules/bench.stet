@@ -61,12 +61,14 @@ pub fn Bench.pose(self) -> Pose {
 
 pub fn Bench.turn_to(edit self, degrees: Int) {
   claim if not old @step.can_turn { identical(self, old self) }
+  claim if old @step.can_turn and 0 <= degrees < 360 { @turn == degrees }
 
   if @step.can_turn { @turn = degrees.floor_mod(360) }
 }
 
 pub fn Bench.tilt_to(edit self, degrees: Int) {
   claim if not old @step.can_tilt { identical(self, old self) }
+  claim if old @step.can_tilt and -45 <= degrees <= 45 { @tilt == degrees }
 
   if not @step.can_tilt { return }
   @tilt = degrees.clamp(-max_tilt, max_tilt)
@@ -91,7 +93,27 @@ pub fn Bench.cancel(edit self) { self = Bench { turn: @turn } }
 
 pub fn Bench.note_help(edit self) { @was_helped = true }
 
-pub fn Bench.confirm_dark(edit self) {
+// Takes one of the coach's answers. The last step's gives the reading.
+pub fn Bench.give(edit self, answer: Answer) -> Reading? {
+  // An answer that this step doesn't offer does nothing.
+  spec is_offered = (old @step).answers().has(answer)
+  claim if not is_offered { result is none and identical(self, old self) }
+
+  // "It lights up" turns the stage by a quarter. "It stays dark" leaves it, as the others do.
+  claim @turn == if is_offered and answer == :lit_up { (old @turn + 90) % 360 } else { old @turn }
+
+  match answer {
+    :dark => @confirm_dark()
+    :stayed_dark => @answer_test(false)
+    :lit_up => @answer_test(true)
+    :upright => return @finish(:upright)
+    :flat => return @finish(:flat)
+  }
+
+  none
+}
+
+fn Bench.confirm_dark(edit self) {
   match @step {
     :darkening => self = Bench { ..self, step: :testing, test_tilt: 0 }
     :sloping => @step = :deciding
@@ -100,7 +122,7 @@ pub fn Bench.confirm_dark(edit self) {
 }
 
 // A grain that lights up has its axis along the hinge, and a quarter turn lays it across.
-pub fn Bench.answer_test(edit self, lit_up: Bool) {
+fn Bench.answer_test(edit self, lit_up: Bool) {
   if @step != :testing { return }
   @answer_turn = if lit_up { 90 } else { 0 }
   @turn = (@turn + @answer_turn) % 360
@@ -109,7 +131,7 @@ pub fn Bench.answer_test(edit self, lit_up: Bool) {
 }
 
 // Ends the measurement, so a second press has nothing to record.
-pub fn Bench.finish(edit self, stance: Stance) -> Reading? {
+fn Bench.finish(edit self, stance: Stance) -> Reading? {
   claim (result is none) == (old @step != :deciding)
   claim if result is some(taken) {
     old @grain == taken.grain

@@ -19,9 +19,9 @@ fn follow(edit bench: Bench, axis: Axis) -> Answer {
 
 fn finish(edit bench: Bench, axis: Axis) -> Reading {
   _ = follow(edit bench, axis)
-  bench.confirm_dark()
-  stance = if follow(edit bench, axis) == :upright { reading.Stance.upright } else { :flat }
-  bench.finish(stance) else panic("nothing was recorded")
+  _ = bench.give(:dark)
+  last_answer = follow(edit bench, axis)
+  bench.give(last_answer) else panic("nothing was recorded")
 }
 
 test "the four steps find an axis of any lean from its light alone" {
@@ -31,9 +31,9 @@ test "the four steps find an axis of any lean from its light alone" {
       truth = Axis(bearing, lean)
       var bench = bench_at(turn)
       _ = follow(edit bench, truth)
-      bench.confirm_dark()
-      lit_up = follow(edit bench, truth) == :lit_up
-      bench.answer_test(lit_up)
+      _ = bench.give(:dark)
+      direction = follow(edit bench, truth)
+      _ = bench.give(direction)
       expect finish(edit bench, truth).axis().angle_to(truth) <= if lean <= 1 { 1 } else { 0 }
     }
   }
@@ -50,24 +50,24 @@ test "careful work after a wrong answer to the tilt test is marked as a quarter 
   for lean in 6..=flattest_lean {
     truth = Axis(40, lean)
     var bench = bench_at(320)
-    bench.confirm_dark()
-    bench.answer_test(false)
+    _ = bench.give(:dark)
+    _ = bench.give(:stayed_dark)
     expect advise(bench, truth) == :wrong_direction
     bench.tilt_to(darkest(bench, truth))
-    bench.confirm_dark()
-    taken = bench.finish(:flat) else panic("nothing was recorded")
+    _ = bench.give(:dark)
+    taken = bench.give(:flat) else panic("nothing was recorded")
     expect marking.judge(taken, truth) == :quarter_turn
   }
 }
 
 test "the tutor sends a student back to a step that they left too soon" {
   var bench = bench_at(20)
-  bench.confirm_dark()
+  _ = bench.give(:dark)
   expect advise(bench, Axis(90, 60)) == :not_dark_when_level
 
   bench = bench_at(0)
-  bench.confirm_dark()
-  bench.answer_test(false)
-  bench.confirm_dark()
+  _ = bench.give(:dark)
+  _ = bench.give(:stayed_dark)
+  _ = bench.give(:dark)
   expect advise(bench, Axis(90, 60)) == :not_dark_when_nodded
 }
