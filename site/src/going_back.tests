@@ -101,3 +101,18 @@ test "the debrief still counts the tilt of a test whose answer was taken back" {
   expect text_of(tab, ".mistakes h2") == "1 quarter-turn mistake"
   expect text_of(tab, ".mistakes p").contains("by less than 15°") == is_too_little
 }
+
+test "after going back from step 4 to step 1, nothing of the first try reaches the axis" {
+  tab = open_lab()
+  start_tilt_test(tab, 47, 10)
+  tab.click("It lights up")
+  set(tab, "Tilt", -20)
+  for label in ["It's dark", "Back", "Back", "Back"] { tab.click(label) }
+  set(tab, "Turn", 303)
+  for label in ["It's dark", "It stays dark", "It's dark", "Back", "Back", "It lights up"] {
+    tab.click(label)
+  }
+
+  finish(tab, 31, "It shines")
+  expect tab.is_visible(true_axis) and text_of(tab, ".count") == "1 grain"
+}

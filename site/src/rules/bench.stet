@@ -40,7 +40,7 @@ pub type Bench {
   pub readonly tilt: Tilt = 0,
   test_tilt: Int = 0,
   // How far the tilt test's answer turned the stage, which Back has to undo.
-  answer_turn: Bearing = 0,
+  pub readonly answer_turn: Bearing = 0,
   was_helped: Bool = false,
 }
   claim (@step == :exploring) == (@grain is none)
