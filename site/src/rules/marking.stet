@@ -1,7 +1,7 @@
 // Compares a reading with the truth, and names the mistake if there was one.
 import ./axis { Axis, Bearing, Lean }
 import ./notebook
-import ./reading { Reading }
+import ./reading { Reading, Stance }
 import ./slice { Grain, Slice }
 
 // A careful student on a real stage gets within about this many degrees.
@@ -36,6 +36,18 @@ pub fn judge(taken: Reading, truth: Axis) -> Verdict {
   // Nobody who followed the right one is accused of it.
   claim if askew <= 45 or askew >= 135 { result != :quarter_turn }
 
+  // Nor is anyone whose axis is too steep to have a direction.
+  claim if truth.lean <= 5 { result != :quarter_turn }
+
+  // Upright and flat are only said to be swapped if the other answer would have been close. Someone
+  // who followed the right dark position, and missed by just that, is always told.
+  spec other_stance = if taken.stance == :flat { Stance.upright } else { :flat }
+  spec other_error = reading.axis_at(taken.turn, taken.tilt, other_stance).angle_to(truth)
+  claim if result == :wrong_stance { other_error <= 15 }
+  claim if other_error <= 15 and (askew <= 45 or askew >= 135) {
+    result is :wrong_stance | :on_target
+  }
+
   if taken.axis().angle_to(truth) <= tolerance { return :on_target }
 
   // An axis that's nearly upright has no bearing to get wrong.
@@ -44,6 +56,14 @@ pub fn judge(taken: Reading, truth: Axis) -> Verdict {
 
   swapped = Reading { ..taken, stance: if taken.stance == :flat { :upright } else { :flat } }
   if swapped.axis().angle_to(truth) <= leeway { :wrong_stance } else { :off_target }
+}
+
+// Half a turn later, with the tilt reversed, a student is following the axis's other end. This
+// holds however the angle between two axes is worked out.
+pub proof fn either_end_is_marked_alike(taken: Reading, truth: Axis) {
+  spec other_end = Reading { ..taken, turn: (taken.turn + 180) % 360, tilt: -taken.tilt }
+  claim judge(other_end, truth) == judge(taken, truth)
+  claim other_end.axis().angle_to(truth) == taken.axis().angle_to(truth)
 }
 
 // The final summary, which all of the debrief is drawn from.
@@ -59,6 +79,18 @@ pub fn mark_all(slice: Slice, readings: [Reading]) -> List<Mark> {
   claim every mark in result {
     readings.last_where(taken => taken.grain == mark.grain.number) == mark.reading
   }
+
+  // Each mark is of the slice's own grain, and judges that reading against that grain's true axis.
+  claim every mark in result {
+    truth = slice.grains[mark.reading.grain - 1]
+    identical(mark.grain, truth)
+      and mark.verdict == judge(mark.reading, truth.axis)
+      and mark.error == mark.reading.axis().angle_to(truth.axis)
+      and mark.tries == readings.count(taken => taken.grain == truth.number)
+  }
+
+  // No row shows a verdict and an error that contradict each other.
+  claim every mark in result { (mark.verdict == :on_target) == (mark.error <= 5) }
 
   notebook.summarize(readings).map(entry => {
     grain = slice.grain(entry.reading.grain)
