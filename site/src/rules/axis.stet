@@ -59,7 +59,23 @@ pub fn along(end: Vector) -> Axis {
 }
 
 // The angle between two axes, to the nearest degree, by whichever of their ends are closer.
-pub fn Axis.angle_to(self, other: Axis) -> Lean {
-  closeness = min(@upper_end().dot(other.upper_end()).abs(), 1.0)
-  closeness.acos().to_degrees().round().to_int_clamped(0, 90)
+pub fn Axis.angle_to(self, other: Axis) -> Lean { angle_from_line(@upper_end(), other.upper_end()) }
+
+// The line is given by one of its ends. Both vectors have length 1.
+fn angle_from_line(end: Vector, direction: Vector) -> Lean {
+  min(angle_between(end, direction), angle_between(-end, direction)).clamp(0, 90)
+}
+
+fn angle_between(direction: Vector, other: Vector) -> Int {
+  direction.dot(other).clamp(-1.0, 1.0).acos().to_degrees().round().to_int_clamped(0, 180)
+}
+
+// Keeping an axis by its upper end favors neither end. So a reading that comes up on the far side
+// of the plot's rim is marked by the end that's nearer the truth.
+pub proof fn the_angle_goes_by_the_nearer_end(axis: Axis, other: Axis) {
+  spec lower_end = -axis.upper_end()
+  claim axis.angle_to(other) == angle_from_line(lower_end, other.upper_end())
+  claim every end in [axis.upper_end(), lower_end] {
+    axis.angle_to(other) <= angle_between(end, other.upper_end())
+  }
 }

@@ -23,3 +23,32 @@ test "either end of an axis leads back to it" (bearing: Bearing, lean: Lean) {
   expect along(axis.upper_end() * -1.0) == axis
   expect axis.angle_to(axis) == 0
 }
+
+// The haversine formula, which goes by bearings and leans and shares nothing with the code. A lean
+// may be over 90 here.
+fn degrees_between(lean: Int, other_lean: Int, bearings_apart: Int) -> F64 {
+  (from, to) = (F64(lean).to_radians(), F64(other_lean).to_radians())
+  around = F64(bearings_apart).to_radians()
+  haversine =
+    ((to - from) / 2.0).sin().powi(2) + from.sin() * to.sin() * (around / 2.0).sin().powi(2)
+  2.0 * haversine.clamp(0.0, 1.0).sqrt().asin().to_degrees()
+}
+
+test "the angle is the one between the nearer ends, for every two leans and gap in bearing" {
+  for lean in 0..=90 {
+    for other_lean in 0..=90 {
+      bearing = (7 * lean + 13 * other_lean) % 360
+      for apart in 0..360 {
+        exact = min(
+          degrees_between(lean, other_lean, apart),
+          degrees_between(180 - lean, other_lean, apart + 180),
+        )
+
+        // Nothing is so near half a degree that the bearing that's left out could round it
+        // otherwise.
+        found = Axis(bearing, lean).angle_to(Axis(bearing + apart, other_lean))
+        expect (F64(found) - exact).abs() < 0.5 - 1e-9
+      }
+    }
+  }
+}
