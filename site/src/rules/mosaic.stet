@@ -14,6 +14,8 @@ const rim_corners = 120
 const longest_edge = 0.03
 
 pub fn grow(count: Size, edit rng: Rng) -> List<Cell> {
+  claim result.size == count
+
   seeds = scatter(count, edit rng)
   phase = rng.float() * 100.0
   seeds.map(seed => Cell {

@@ -10,6 +10,19 @@ pub type Preference = too_few | large | small | even
 pub fn preference(ranks: [Size]) -> Preference {
   require ranks.size <= grain_count
 
+  claim (result == :too_few) == (ranks.size < 5)
+
+  // Nobody is said to favor a size that their grains, on average, lean away from. The slice's
+  // average rank is 44.5.
+  spec total = ranks.sum(rank => Int(rank))
+  claim if result == :large { 2 * total > 89 * ranks.size }
+  claim if result == :small { 2 * total < 89 * ranks.size }
+
+  // Eight or more grains that all come from the largest third are always exposed, and likewise for
+  // the smallest.
+  claim if ranks.size >= 8 and every rank in ranks { rank >= 60 } { result == :large }
+  claim if ranks.size >= 8 and every rank in ranks { rank < 30 } { result == :small }
+
   chosen: Int = ranks.size
   if chosen < fewest_to_judge { return :too_few }
 
@@ -35,6 +48,15 @@ pub data Sample {
 
 pub fn assess(slice: Slice, chosen: [Grain]) -> Sample {
   require not chosen.is_empty()
+
+  claim result.preference == preference(chosen.map(grain => grain.rank))
+
+  // The three bars count each chosen grain once, in its own third.
+  claim result.counts == [
+    chosen.count(grain => grain.rank < 30),
+    chosen.count(grain => 30 <= grain.rank < 60),
+    chosen.count(grain => grain.rank >= 60),
+  ]
 
   Sample {
     preference: preference(chosen.map(grain => grain.rank)),

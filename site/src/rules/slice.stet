@@ -27,10 +27,15 @@ pub type Grain {
   // How many of the slice's grains are smaller.
   pub readonly rank: Size,
 }
+  // The tilt test couldn't find the direction of a flatter one.
+  claim @axis.lean <= 85
 
 pub type Slice { pub readonly grains: List<Grain> }
   claim @grains.size == grain_count
   claim every i in 0..@grains.size { @grains[i].number == i + 1 }
+  claim every grain in @grains {
+    grain.rank == @grains.count(other => other.area < grain.area)
+  }
 
 pub fn Slice.new(core: Core, number: SliceNumber) -> Slice {
   claim never uses Random
@@ -42,12 +47,33 @@ pub fn Slice.new(core: Core, number: SliceNumber) -> Slice {
   stretch = rng.float() * 180.0
   var grains = List<Grain>()
   for i in 0..grain_count {
+    invariant grains.size == i
+    invariant every j in 0..i {
+      grains[j].number == j + 1
+        and identical(grains[j].area, areas[j])
+        and grains[j].rank == areas.count(area => area < areas[j])
+    }
+
     rank = areas.count(area => area < areas[i])
     axis = core.draw_axis(size_class(rank) == :large, stretch, edit rng)
     grains.push(Grain { number: i + 1, axis, cell: cells[i], area: areas[i], rank })
   }
 
+  prove every grain in grains { grain.rank == grains.count(other => other.area < grain.area) } by {
+    counts_agree(grains, areas, grain.area)
+  }
+
   Slice { grains }
+}
+
+proof fn counts_agree(grains: [Grain], areas: [F64], limit: F64) {
+  require grains.size == areas.size
+  require every i in 0..grains.size { identical(grains[i].area, areas[i]) }
+  claim grains.count(grain => grain.area < limit) == areas.count(area => area < limit)
+
+  if grains.size > 0 {
+    counts_agree(grains[..grains.size - 1], areas[..areas.size - 1], limit)
+  }
 }
 
 // Grains are numbered in rows, from the top left.
