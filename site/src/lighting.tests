@@ -1,7 +1,7 @@
 // Whether the page shows each grain by its own axis. The expected light comes from the rules, which
 // rules/optics.tests checks.
-import test_tabs { BrowserTab, css }
-import ./helpers { choose_core, grain, open_lab, set, text_of }
+import test_tabs { BrowserTab, css, role }
+import ./helpers { answer, choose_core, fill_of, grain, open_lab, set, text_of }
 import ./rules/core { Core }
 import ./rules/optics
 import ./rules/pose { Pose }
@@ -36,4 +36,42 @@ test "a grain that's picked again on another slice is that slice's grain" {
     tab.click(grain(47))
     expect_picked(tab, Slice(core, 1).grain(47), Pose {})
   }
+}
+
+// A fill is written with its opacity.
+fn expect_lit_as(tab: BrowserTab, slice: Slice, pose: Pose) {
+  for shown in slice.grains {
+    expect fill_of(tab, shown.number) == "{optics.light(shown.axis, pose).color()}ff"
+  }
+}
+
+test "every grain is lit by its own axis and the stage, in each step and after the debrief" {
+  set_time_limit(2m)
+  core = each(Core.all)
+  slice = Slice(core, 1)
+  tab = open_lab()
+  choose_core(tab, core)
+  set(tab, "Turn", 20)
+  set(tab, "Tilt", -25)
+  expect_lit_as(tab, slice, Pose { turn: 20.0, tilt: -25.0 })
+
+  tab.press("n")
+  set(tab, "Turn", 300)
+  expect_lit_as(tab, slice, Pose { turn: 300.0 })
+  tab.click("It's dark")
+  set(tab, "Tilt", 40)
+  expect_lit_as(tab, slice, Pose { turn: 300.0, tilt: 40.0 })
+  tab.click("It lights up")
+  set(tab, "Tilt", -10)
+  expect_lit_as(tab, slice, Pose { turn: 30.0, tilt: -10.0, nod: 30.0 })
+  answer(tab, "It's dark")
+  last_pose = Pose { turn: 30.0, tilt: -10.0, swing: 45.0 }
+  expect_lit_as(tab, slice, last_pose)
+  expect_picked(tab, slice.grain(1), last_pose)
+
+  // The reading is wrong, and mustn't take the true axis's place.
+  answer(tab, "It shines")
+  tab.click("See the debrief")
+  tab.click(role(:tab, "Bench"))
+  expect_lit_as(tab, slice, Pose { turn: 30.0 })
 }

@@ -17,6 +17,9 @@ pub type Level = Int where 0 <= it <= 100
 pub const dark_level = 3
 
 pub fn light(axis: Axis, pose: Pose) -> Light {
+  claim never uses Random
+  claim never uses Clock
+
   seen = pose.carry(axis.upper_end())
 
   // A grain is dark whenever its axis lines up with either filter, so four times in each turn.

@@ -37,10 +37,23 @@ fn light_by_amplitudes(end: Vector, pose: Pose) -> Light {
   spectrum.after_delay(980.0 * across / beam.z) * (amplitude * amplitude)
 }
 
+// Undoes the nod, the tilt and the turn, each about its own hinge, and without Pose.carry.
 fn into_slice(seen: Vector, pose: Pose) -> Vector {
-  Pose { turn: -pose.turn }.carry(
-    Pose { tilt: -pose.tilt }.carry(Pose { nod: -pose.nod }.carry(seen))
-  )
+  unnodded = spin(seen, Vector { x: 1.0 }, pose.nod)
+  untilted = spin(unnodded, Vector { y: 1.0 }, -pose.tilt)
+  spin(untilted, Vector { z: 1.0 }, pose.turn)
+}
+
+// Rodrigues' formula, which spins counterclockwise when the hinge points at the viewer.
+fn spin(point: Vector, hinge: Vector, degrees: F64) -> Vector {
+  (sin, cos) = (degrees.to_radians().sin(), degrees.to_radians().cos())
+  across = Vector {
+    x: hinge.y * point.z - hinge.z * point.y,
+    y: hinge.z * point.x - hinge.x * point.z,
+    z: hinge.x * point.y - hinge.y * point.x,
+  }
+
+  point * cos + across * sin + hinge * (hinge.dot(point) * (1.0 - cos))
 }
 
 test "the light agrees with a model of the two waves, from either end of the axis" (
