@@ -23,3 +23,22 @@ test "a route starts at its axis, and never leaves the plot" (
   expect is_at(pieces[0][0], point(from).x, point(from).y)
   expect pieces.all(piece => piece.all(step => step.length() < 1.000001))
 }
+
+test "every axis is plotted toward its bearing, as far out as an equal-area net puts its lean" {
+  for lean in 0..=90 {
+    for bearing in 0..if lean == 90 { 180 } else { 360 } {
+      out = 2.0.sqrt() * (F64(lean) / 2.0).to_radians().sin()
+      around = F64(bearing).to_radians()
+      expect is_at(point(Axis(bearing, lean)), out * around.sin(), out * around.cos())
+    }
+  }
+}
+
+test "a route ends at its other axis" (bearings: (Bearing, Bearing), leans: (Lean, Lean)) {
+  to = Axis(bearings.1, leans.1)
+  end = route(Axis(bearings.0, leans.0), to).last()?.last() else panic("there's no route")
+
+  // A flat axis has an end on each side of the rim.
+  goal = point(to)
+  expect is_at(end, goal.x, goal.y) or (to.lean == 90 and is_at(end, -goal.x, -goal.y))
+}
