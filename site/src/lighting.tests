@@ -75,3 +75,14 @@ test "every grain is lit by its own axis and the stage, in each step and after t
   tab.click(role(:tab, "Bench"))
   expect_lit_as(tab, slice, Pose { turn: 30.0 })
 }
+
+test "the stage holds the slice that was chosen, and the same one after a reload" {
+  (core, number) = each((Core.young, 999), (Core.flowing, 3), (Core.deep, 500))
+  tab = open_lab()
+  choose_core(tab, core)
+  tab.type("Slice", "{number}")
+  tab.press("enter")
+  expect_lit_as(tab, Slice(core, number), Pose {})
+  tab.reload()
+  expect_lit_as(tab, Slice(core, number), Pose {})
+}
