@@ -170,13 +170,30 @@ pub fn Bench.go_back(edit self) {
 spec fn taken_back(before: Bench, lit_up: Bool, settings: [Int]) -> Bench {
   var bench = before
   if bench.step == :testing { bench.answer_test(lit_up) } else { bench.confirm_dark() }
+  bench = after_trying(bench, settings)
+  bench.go_back()
+  bench
+}
+
+spec fn after_trying(before: Bench, settings: [Int]) -> Bench {
+  claim only_tilted(before, result)
+
+  var bench = before
   for degrees in settings {
+    invariant only_tilted(before, bench)
+
     bench.turn_to(degrees)
     bench.tilt_to(degrees)
   }
 
-  bench.go_back()
   bench
+}
+
+// Once step 1 has been answered, the dials can change nothing but the tilt.
+spec fn only_tilted(before: Bench, after: Bench) -> Bool {
+  tilt = if before.step.can_tilt { after.tilt } else { before.tilt }
+  test_tilt = if before.step == :testing { after.test_tilt } else { before.test_tilt }
+  before.step.can_turn or identical(after, Bench { ..before, tilt, test_tilt })
 }
 
 // An answer that's taken back leaves nothing behind that could reach the recorded axis. The whole

@@ -64,6 +64,12 @@ pub proof fn either_end_is_marked_alike(taken: Reading, truth: Axis) {
   spec other_end = Reading { ..taken, turn: (taken.turn + 180) % 360, tilt: -taken.tilt }
   claim judge(other_end, truth) == judge(taken, truth)
   claim other_end.axis().angle_to(truth) == taken.axis().angle_to(truth)
+
+  // All that judge looks at is alike: the axis for each stance, and the gap from the true bearing.
+  reading.either_end_gives_one_answer(taken.turn, taken.tilt, :upright)
+  reading.either_end_gives_one_answer(taken.turn, taken.tilt, :flat)
+  prove gap_between(reading.bearing_across(other_end.turn), truth.bearing)
+    == gap_between(reading.bearing_across(taken.turn), truth.bearing)
 }
 
 // The final summary, which all of the debrief is drawn from.

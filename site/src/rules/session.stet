@@ -5,7 +5,7 @@ import ./bench { Answer, Bench }
 import ./reading { Stance, Tilt }
 import ./slice { GrainNumber }
 
-// All that can be done to a bench.
+// All that can be done to a bench. A new way to change one needs a case here.
 pub type Move =
   | pick(GrainNumber)
   | turn_to(Int)
@@ -72,8 +72,7 @@ spec fn recorded_by(before: Bench, answer: Answer) -> reading.Reading? {
   taken
 }
 
-// The turn that was called dark in step 1, and a quarter more if step 2's answer was "It lights
-// up".
+// The turn that was called dark in step 1, and a quarter more if the grain then lit up.
 spec fn chosen_turn(standing: [Given]) -> Int {
   require standing.size >= 2
 
@@ -96,6 +95,7 @@ pub proof fn only_the_answers_that_stand_are_recorded(moves: [Move], answer: Ans
   always_in_step(moves)
 }
 
+// The rest is the proof, by induction on the moves: the bench always agrees with the list.
 spec fn Session.is_in_step(self) -> Bool {
   count = @standing.size
   @bench.grain == @grain

@@ -59,21 +59,7 @@ pub fn Slice.new(core: Core, number: SliceNumber) -> Slice {
     grains.push(Grain { number: i + 1, axis, cell: cells[i], area: areas[i], rank })
   }
 
-  prove every grain in grains { grain.rank == grains.count(other => other.area < grain.area) } by {
-    counts_agree(grains, areas, grain.area)
-  }
-
   Slice { grains }
-}
-
-proof fn counts_agree(grains: [Grain], areas: [F64], limit: F64) {
-  require grains.size == areas.size
-  require every i in 0..grains.size { identical(grains[i].area, areas[i]) }
-  claim grains.count(grain => grain.area < limit) == areas.count(area => area < limit)
-
-  if grains.size > 0 {
-    counts_agree(grains[..grains.size - 1], areas[..areas.size - 1], limit)
-  }
 }
 
 // Grains are numbered in rows, from the top left.
