@@ -3,7 +3,7 @@
 A pretend slice of polar ice between crossed polarizing filters. Turn and tilt it to find which way each crystal's axis points, as students do on a real stage. It's a web page with no server, written in Stet, whose pages are experimental.
 
     stet run --watch    # serves it at http://127.0.0.1:8080, and needs Node 22.15 or later
-    stet test           # some of the tests need Chromium
+    stet test --scripts # some of the tests need Chromium
     stet prove
     stet release        # writes the site to site/dist
 
@@ -28,43 +28,60 @@ There are three cores, each with 999 slices. The same core and number give every
 
 ## The rules that it keeps
 
-**Each grain keeps one true axis.** The compiler checks that other files can't change a slice's grains, and that cutting one uses neither the clock nor fresh randomness. That the same slice comes out on every visit is tested.
+The proofs stop at the edge of rules/, but for the one about erasing. That the page passes those rules the right slice, readings and answers, and draws what they return, is only tested. So is anything that's worked out with sines and cosines.
 
-**A grain's brightness follows from that axis and the stage.** One function works it out, and is given nothing else. Its answers are only tested, against a second model of the two light waves that shares its color chart and its rotations. It's also tested that the four steps find axes of every lean from the light alone.
+**Each grain keeps one true axis.**
+- Checked by the compiler: other files can't change a slice's grains, and cutting one uses neither the clock nor fresh randomness.
+- Only tested: that every slice comes out as it always has. Each core's first slice is listed grain by grain, and a checksum covers the axes, areas, ranks and places of all 2,997. Those tests run as native code and as JavaScript in Node. Page tests check two slices of each core in full. No browser but Chromium has been tried.
 
-**From a meter at 0, the tilt test tells the two directions apart.** The meter stays "Dark" throughout in the right one, and rises above it at full tilt in the wrong one. That's only tested, at every turn and tilt, for each lean from 6° to 88°. It fails at 89° and 90°, but it's proved that no axis is drawn with a lean over 85°. The warning is only tested too.
+**A grain's brightness follows from that axis and the stage.**
+- Checked by the compiler: one function works it out, is given nothing else, and uses neither the clock nor randomness.
+- Only tested: its answers, against a second model of the two light waves that shares its color chart and its way of turning a bearing and a lean into a direction. That the page lights all 90 grains by it in each step, and that the meter is the picked grain's. That the four steps find axes of every lean up to 85° from the light alone.
+
+**From a meter at 0, the tilt test tells the two directions apart.** The meter stays "Dark" throughout in the right one, and rises above it at full tilt in the wrong one. That's only tested, at every turn and tilt, for each lean from 6° to 88°. It fails at 89° and 90°, but it's proved that no grain leans by over 85°. The warning is only tested too.
 
 **Opposite ends of an axis are the same answer.**
-- Proved: two directions, in whole degrees, make the same axis exactly when they're the same or opposite. Readings that follow the two ends, half a turn apart, give the same axis. Every axis can be recorded within the stage's limits.
-- Only tested: the angle between two axes, and where an axis goes on the plot.
+- Proved: two directions, in whole degrees, make the same axis exactly when they're the same or opposite. Readings that follow the two ends, half a turn apart, give the same axis, the same verdict and the same error. The error is measured from whichever end of the recorded axis gives the smaller angle. Every axis can be recorded within the stage's limits.
+- Only tested: the size of that angle, against another formula, for every two leans and every gap in bearing. Where each axis goes on the plot.
 
 **An answer that's taken back has no effect on the recorded axis.**
+- Proved: "It lights up" turns the stage by a quarter, and no other answer turns it. An answer that the step doesn't offer does nothing.
+- Proved: after any run of picks, turns, tilts, answers, Backs and Cancels, a reading is given just when a fourth answer stands. It's of the grain that was last picked, and its turn, tilt and stance come from the four answers that stand and from no others.
 - Proved: after an answer in step 1, 2 or 3, any turning or tilting, and Back, the bench is as it was when the answer was given. The exceptions are that step 2 comes back level, and that answering step 1 starts a new count of how far you tilted.
-- Only tested: that the button and its key do that, and the lines that are drawn afterward.
+- Only tested: that the buttons and keys make those moves, and the lines that are drawn afterward. What a reading says of how far you tilted, and of the tutor's help.
 
 **A grain that's measured several times appears once in the summary.**
-- Proved: the summary has every measured grain exactly once, with its latest reading.
+- Proved: the summary has every measured grain exactly once, and no other, with its latest reading and a count of them all. Each row has the slice's own grain, and its verdict and error are those of that reading against that grain's true axis. It's on target just when that error is 5° or less.
 - Only tested: that the plots, the table, the counts and the download show that summary.
 
 **The debrief exposes quarter-turn mistakes, and a preference for large grains.**
-- Proved: a reading that was taken within 15° of the wrong dark position is marked as a quarter turn out, unless it's on target anyway or the axis is within 5° of upright. One that was taken within 45° of the right position never is.
-- Only tested: the other two kinds of mistake, the debrief's wording, and the finding about size. That's a rank-sum test, which needs five grains. It calls about one fair pick in twenty a preference for large grains, and as many a preference for small ones.
+- Proved: a reading that was taken within 15° of the wrong dark position is marked as a quarter turn out, unless it's on target anyway or the axis is within 5° of upright. One that was taken within 45° of the right position never is, and nor is a reading of so upright an axis.
+- Proved: upright and flat are only said to be swapped if the other answer would have been within 15°. If it would, a reading that was taken within 45° of the right position is marked so, unless it's on target anyway.
+- Proved: a grain's rank counts the slice's grains that have a smaller area, and the three bars count the chosen grains by their ranks. Size is judged from five grains on. Eight or more that all come from the largest third are always called a preference for large grains, and likewise for the smallest. Nobody is said to favor large grains unless their average rank is above the middle, or small ones unless it's below.
+- Only tested: the areas, the averages, the debrief's wording, and the finding about any other choice of grains. That's a rank-sum test. It calls about one fair pick in twenty a preference for large grains, and as many a preference for small ones.
+
+**Each slice keeps its own notebook.**
+- Proved: recording adds just that reading, Undo takes off just the last, and Start over empties the notebook. None of them changes another slice's. Notebooks that haven't been damaged read back as they were saved.
+- Proved of the whole page, by Stet's experimental model of pages: Start over's erasing is only called after a yes to a question.
+- Only tested: that a saved reading which can't be read costs no other reading, of its own slice or of another. The browser's storage itself, which has no lock, so of two tabs that save within a few milliseconds, one may lose its reading.
 
 The page tests also cover dragging and touch, the keys, saving, two tabs at once and a phone's screen. They check that the debrief's table is whole, with no scrolling sideways, at widths from 320 to 1600 pixels. Its rows become cards where the columns wouldn't fit.
 
 ## Choices that the brief left open
 
-- On target means within 5°.
+- On target means within 5°, once the error has been rounded to a whole degree.
 - The debrief can be opened at any time, and a grain can be measured again afterward. It's practice, and not an exam.
 - No true axis leans by more than 85°, since the tilt test can hardly light a flatter one.
 - Light isn't bent at the ice's surface, so readings need no correction. The plot is an equal-area net of the upper hemisphere.
-- The slice is cut again from its number on each visit. So a change to how slices are cut would leave saved readings marked against other axes, and a test guards against that.
+- The slice is cut again from its number on each visit. So a change to how slices are cut would leave saved readings marked against other axes, and tests guard against that. Don't write their lists or checksums again to make them pass.
+- A saved reading that can't be read, such as one of grain 91, is left out with no notice, so any earlier reading of its grain stands. The next save keeps the old text in the browser's storage, as "notebooks.replaced". If the text as a whole can't be read, as when it's cut short, every notebook starts empty and it's kept as "notebooks.unread".
 
 ## The code
 
 | In site/src | What it has |
 |-|-|
-| rules/ | The axes, optics, slices, steps and marking, with all but one of the claims. It has no vars or views |
+| rules/ | The axes, optics, slices, steps, notebooks and marking, with all but one of the claims. It has no vars or views |
+| rules/golden/ | Each core's first slice, as the tests expect it |
 | archive.stet, lab.stet, screens.stet, keys.stet | The page's state: what's saved, the bench, the open tab and the keys |
 | views/ | The drawings and panels, each with its own style sheet |
 | *.tests | The page tests |
