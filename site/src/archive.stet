@@ -6,12 +6,18 @@ import ./rules/reading { Reading }
 import ./rules/shelf { Label, Shelf }
 import ./rules/slice { Slice, SliceNumber }
 
-live label = storage.slot("slice", Label {})
+// Everything is saved in :unsent, since a browser that's killed can lose a minute of any other area.
+// Earlier versions saved in :local. What they left there stands in until the first save, and is
+// never written, so a crash during that save can't lose it.
+live earlier_label = storage.slot("slice", Label {})
+live earlier_shelf = storage.slot("notebooks", Shelf(), from_text: shelf.from_text)
+
+live label = storage.slot("slice", @earlier_label.value, area: :unsent)
 pub live core = @label.value.core
 pub live number = @label.value.number
 pub live slice = Slice(@core, @number)
 
-live saved = storage.slot("notebooks", Shelf(), from_text: shelf.from_text)
+live saved = storage.slot("notebooks", @earlier_shelf.value, from_text: shelf.from_text, area: :unsent)
 pub live readings = @saved.value.readings(@label.value)
 pub live entries = notebook.summarize(@readings)
 

@@ -72,7 +72,7 @@ pub fn place_of(tab: BrowserTab, selector: Str) -> Text {
 
 // Saves a list of readings, written as JSON, as the first slice's notebook.
 pub fn store_readings(tab: BrowserTab, readings: Str) {
-  tab.store(:local, "notebooks", `{"notebooks": {"young/1": ` + readings + "}}")
+  tab.store(:unsent, "notebooks", `{"notebooks": {"young/1": ` + readings + "}}")
 }
 
 // A careless reading of each of these grains, as JSON.

@@ -1,6 +1,7 @@
-// What's left of the notebooks when some of what was saved can't be read.
+// What's left of the notebooks when an earlier version saved them, or some of them can't be read.
 import test_tabs { BrowserTab }
-import ./helpers { choose_core, measure, open_lab, text_of }
+import ./helpers { choose_core, measure, open_lab, readings_of, text_of }
+import ./rules/core { Core }
 
 with test_tabs
 
@@ -16,7 +17,7 @@ const one_bad_reading = `
 
 fn open_with(saved: Str) -> BrowserTab {
   tab = open_lab()
-  tab.store(:local, "notebooks", saved)
+  tab.store(:unsent, "notebooks", saved)
   tab.reload()
   tab
 }
@@ -43,7 +44,7 @@ test "the next save keeps those readings, and a copy of the text that had the ba
   measure(tab, 1, 57, 24, "It shines")
   go_to_deep_2(tab)
   expect text_of(tab, ".count") == "1 grain"
-  expect tab.stored(:local, "notebooks.replaced") == one_bad_reading
+  expect tab.stored(:unsent, "notebooks.replaced") == one_bad_reading
 }
 
 test "text that isn't a shelf at all is set aside whole, and the page goes on" {
@@ -52,5 +53,38 @@ test "text that isn't a shelf at all is set aside whole, and the page goes on" {
   expect text_of(tab, ".count") == "0 grains"
   measure(tab, 47, 33, 31, "It shines")
   expect text_of(tab, ".count") == "1 grain"
-  expect tab.stored(:local, "notebooks.unread") == cut_short
+  expect tab.stored(:unsent, "notebooks.unread") == cut_short
+}
+
+// Earlier versions saved in :local.
+fn open_after_upgrade() -> BrowserTab {
+  tab = open_lab()
+  tab.store(:local, "slice", `{"core": "deep", "number": 2}`)
+  notebooks = `"deep/2": ` + readings_of([1, 2]) + `, "young/2": ` + readings_of([3])
+  tab.store(:local, "notebooks", `{"notebooks": {` + notebooks + "}}")
+  tab.reload()
+  tab
+}
+
+test "an earlier version's slice and notebooks are kept, and added to" {
+  tab = open_after_upgrade()
+  expect tab.value("Core") == "deep" and text_of(tab, ".count") == "2 grains"
+  measure(tab, 5, 60, 20, "It shines")
+  tab.reload()
+  expect text_of(tab, ".count") == "3 grains"
+  choose_core(tab, :young)
+  tab.reload()
+  expect tab.value("Slice") == "2" and text_of(tab, ".count") == "1 grain"
+}
+
+test "an earlier version's readings don't come back once they've all been erased" {
+  tab = open_after_upgrade()
+  for core in [Core.young, :deep] {
+    choose_core(tab, core)
+    tab.click("Start over")
+    tab.click("Erase")
+  }
+
+  tab.reload()
+  expect text_of(tab, ".count") == "0 grains"
 }

@@ -98,7 +98,7 @@ test "the page marks a saved notebook against the axes and sizes that its slice 
   core = each(Core.all)
   tab = open_lab()
   every_grain = readings_of(List.filled_by(90, i => i + 1))
-  tab.store(:local, "notebooks", `{"notebooks": {"` + core.name + `/1": ` + every_grain + "}}")
+  tab.store(:unsent, "notebooks", `{"notebooks": {"` + core.name + `/1": ` + every_grain + "}}")
   choose_core(tab, core)
   tab.click(role(:tab, "Debrief"))
   tab.click("Download as CSV")
