@@ -88,3 +88,10 @@ test "an earlier version's readings don't come back once they've all been erased
   tab.reload()
   expect text_of(tab, ".count") == "0 grains"
 }
+
+const notice =
+  "Some saved readings couldn't be read, so they're left out. Check your plot of each slice."
+
+test "a student is told that a reading was left out" {
+  expect open_with(one_bad_reading).is_visible(notice)
+}
