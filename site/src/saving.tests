@@ -1,5 +1,5 @@
 // What's left of the notebooks when an earlier version saved them, or some of them can't be read.
-import test_tabs { BrowserTab }
+import test_tabs { BrowserTab, TabStorageArea, role }
 import ./helpers { choose_core, measure, open_lab, readings_of, text_of }
 import ./rules/core { Core }
 
@@ -89,9 +89,30 @@ test "an earlier version's readings don't come back once they've all been erased
   expect text_of(tab, ".count") == "0 grains"
 }
 
-const notice =
-  "Some saved readings couldn't be read, so they're left out. Check your plot of each slice."
+const notice = "Some of your saved readings couldn't be read, so they've been left out."
 
 test "a student is told that a reading was left out" {
   expect open_with(one_bad_reading).is_visible(notice)
+}
+
+test "the notice shows on every screen just when something saved is left out, until the next save" {
+  area = each(TabStorageArea.local, :unsent)
+  (saved, is_damaged) = each(
+    (one_bad_reading, true),
+    (one_bad_reading[..100], true),
+    (`{"notebooks": {"young/1": 7}}`, true),
+    (one_bad_reading.replace("91", "90")[..], false),
+  )
+
+  tab = open_lab()
+  expect not tab.is_visible(notice)
+  tab.store(area, "notebooks", saved)
+  tab.reload()
+  for screen in ["Debrief", "How it works", "Bench"] {
+    tab.click(role(:tab, screen))
+    expect tab.is_visible(notice) == is_damaged
+  }
+
+  for key in ["n", "a", "a", "a", "a"] { tab.press(key) }
+  expect not tab.is_visible(notice)
 }
