@@ -75,7 +75,7 @@ The page tests also cover dragging and touch, the keys, saving, two tabs at once
 - Light isn't bent at the ice's surface, so readings need no correction. The plot is an equal-area net of the upper hemisphere.
 - The slice is cut again from its number on each visit. So a change to how slices are cut would leave saved readings marked against other axes, and tests guard against that. Don't write their lists or checksums again to make them pass.
 - The notebooks and the choice of slice are saved in Stet's `:unsent` area, which outlasts a browser that's killed. Earlier versions saved in `:local`. That's read until the first save and never written, so after a rollback the page shows the notebooks as they were before the upgrade.
-- A saved reading that can't be read, such as one of grain 91, is left out with no notice, so any earlier reading of its grain stands. The next save keeps the old text in the browser's storage, as "notebooks.replaced". If the text as a whole can't be read, as when it's cut short, every notebook starts empty and it's kept as "notebooks.unread".
+- A saved reading that can't be read, such as one of grain 91, is left out, so any earlier reading of its grain stands. The next save keeps the old text in the browser's storage, as "notebooks.replaced". If the text as a whole can't be read, as when it's cut short, every notebook starts empty and it's kept as "notebooks.unread". Either way, the page says that readings were left out, until the next save.
 
 ## The code
 

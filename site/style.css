@@ -56,6 +56,8 @@ h1, h2 { font-family: var(--font-heading) }
 .masthead > :last-child { justify-self: end }
 .masthead h1 { display: flex; gap: 0.6rem; align-items: center; font-size: 1.5rem }
 
+.lab .alert { margin-bottom: 1rem }
+
 /* Each verdict has one color, wherever it's shown. */
 .on_target { --verdict: #74e0b4 }
 .quarter_turn { --verdict: #ff7d9c }

@@ -29,6 +29,11 @@ view Page() {
       <SlicePicker/>
     </header>
     <main>
+      if archive.is_damaged {
+        <div class="alert warning" role="alert">
+          "Some of your saved readings couldn't be read, so they've been left out."
+        </div>
+      }
       <tabs.Panel id="screens">
         match screens.current {
           :bench => <div class="workbench"><Stage/><Coach/><Record/></div>

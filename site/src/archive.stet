@@ -6,7 +6,7 @@ import ./rules/reading { Reading }
 import ./rules/shelf { Label, Shelf }
 import ./rules/slice { Slice, SliceNumber }
 
-// Everything is saved in :unsent, since a browser that's killed can lose a minute of any other area.
+// Everything is saved in :unsent, since a killed browser can lose a minute of any other area.
 // Earlier versions saved in :local. What they left there stands in until the first save, and is
 // never written, so a crash during that save can't lose it.
 live earlier_label = storage.slot("slice", Label {})
@@ -17,9 +17,18 @@ pub live core = @label.value.core
 pub live number = @label.value.number
 pub live slice = Slice(@core, @number)
 
-live saved = storage.slot("notebooks", @earlier_shelf.value, from_text: shelf.from_text, area: :unsent)
+live saved =
+  storage.slot("notebooks", @earlier_shelf.value, from_text: shelf.from_text, area: :unsent)
+
 pub live readings = @saved.value.readings(@label.value)
 pub live entries = notebook.summarize(@readings)
+
+// These two take the same texts whole or not at all, which shows whether `saved` left anything out.
+live whole = storage.slot("notebooks", Shelf(), area: :unsent)
+live earlier_whole = storage.slot("notebooks", Shelf())
+
+pub live is_damaged =
+  @whole.is_unreadable or (@whole.found is none and @earlier_whole.is_unreadable)
 
 pub fn choose(core: Core, number: SliceNumber) { @label.set(Label { core, number }) }
 

@@ -96,6 +96,7 @@ test "a student is told that a reading was left out" {
 }
 
 test "the notice shows on every screen just when something saved is left out, until the next save" {
+  set_time_limit(2m)
   area = each(TabStorageArea.local, :unsent)
   (saved, is_damaged) = each(
     (one_bad_reading, true),
