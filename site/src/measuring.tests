@@ -57,6 +57,13 @@ test "a double click answers just one step" {
   expect text_of(tab, ".instruction h2") == "Which of two directions?"
 }
 
+test "a double click on Undo takes off just one reading" {
+  tab = open_lab()
+  store_readings(tab, readings_of([1, 2, 3]))
+  tab.double_click("Undo last reading")
+  expect text_of(tab, ".count") == "2 grains"
+}
+
 test "in the tilt test, a tap on another grain is ignored, and a drag tilts without turning" {
   tab = open_lab()
   tab.click(grain(47))
