@@ -6,6 +6,7 @@ import ../rules/bench { Step }
 import ../rules/optics
 import ../rules/pose { Pose }
 import ../rules/slice { Grain }
+import ./clicks { is_single }
 import ./dial { DialControl }
 import ./meter { Meter }
 import ./wording
@@ -98,6 +99,3 @@ view Answers(step: Step) {
     }
   </div>
 }
-
-// Each step's buttons appear where the last one's were, so a double click would answer both.
-fn is_single(event: PointerEvent) -> Bool { event.click_count <= 1 }

@@ -6,6 +6,7 @@ import ../lab
 import ../rules/bench { Answer }
 import ../rules/reading { Stance }
 import ../screens
+import ./clicks { is_single }
 import ./plot { Plot }
 
 // Enough grains for a pattern, or a preference, to begin to show.
@@ -66,7 +67,11 @@ pub view Record() {
       "See the debrief"
     </button>
     <footer>
-      <button class="ghost small" disabled={@count == 0} on.click={archive.undo()}>
+      <button
+        class="ghost small"
+        disabled={@count == 0}
+        on.click={if is_single(event) { archive.undo() }}
+      >
         <Icon name={icons.undo_2}/>"Undo last reading"
       </button>
       <button class="ghost small" disabled={@count == 0} on.click={start_over()}>
