@@ -1,5 +1,5 @@
 import test_tabs { wait }
-import ./helpers { answer, ask, grain, open_lab, set, text_of }
+import ./helpers { answer, ask, choose_core, grain, open_lab, set, start_tilt_test, text_of }
 
 with test_tabs
 
@@ -45,4 +45,16 @@ test "the debrief says that the tutor helped" {
   for label in ["It's dark", "It stays dark", "It's dark", "It shines"] { answer(tab, label) }
   tab.click("See the debrief")
   expect text_of(tab, ".basis").ends_with("The tutor helped with 1 grain.")
+}
+
+// Grain 56 of the deep ice leans by 4°, so it's dark all the way round and any turn will do.
+test "the tutor accepts in step 4 the tilt that it chose in step 3, even if that's only Dim" {
+  tab = open_lab()
+  choose_core(tab, :deep)
+  start_tilt_test(tab, 56, 19)
+  answer(tab, "It stays dark")
+  expect ask(tab) == "This is as dark as it gets. Press “It's dark”."
+  expect text_of(tab, ".level") == "Dim · 4"
+  answer(tab, "It's dark")
+  expect ask(tab).ends_with("Press “It's black”.")
 }
