@@ -71,3 +71,19 @@ test "the tutor sends a student back to a step that they left too soon" {
   _ = bench.give(:dark)
   expect advise(bench, Axis(90, 60)) == :not_dark_when_nodded
 }
+
+// Only the turn's gap from the axis's bearing matters, and the light repeats every half turn.
+test "from any turn that reads Dark, doing as the tutor says ends on target, with no going back" {
+  set_time_limit(2m)
+  for lean in 0..=flattest_lean {
+    truth = Axis(0, lean)
+    for turn in 0..180 {
+      if not is_dark(truth, Pose { turn: F64(turn) }) { continue }
+      var bench = bench_at(turn)
+      _ = bench.give(:dark)
+      direction = follow(edit bench, truth)
+      _ = bench.give(direction)
+      expect marking.judge(finish(edit bench, truth), truth) == :on_target
+    }
+  }
+}
