@@ -27,9 +27,14 @@ pub fn advise(bench: Bench, axis: Axis) -> Advice {
   if lights_up { return :wrong_direction }
   if bench.step == :sloping { return :move_and_answer(darkest(bench, axis), :dark) }
 
+  // A nearly upright axis may be no better than Dim at any whole degree, and then that has to do.
   var nodded = copy bench
   nodded.go_back()
-  if not is_dark(axis, nodded.pose()) { return :not_dark_when_nodded }
+  lowest = optics.level(axis, trace.pose_at(nodded, darkest(nodded, axis)))
+  if optics.level(axis, nodded.pose()) > max(lowest, optics.dark_level) {
+    return :not_dark_when_nodded
+  }
+
   :move_and_answer(bench.tilt, if is_dark(axis, bench.pose()) { :upright } else { :flat })
 }
 
