@@ -1,5 +1,7 @@
 import test_tabs { BrowserTab, css, role }
-import ./helpers { measure, open_lab, place_of, readings_of, store_readings, text_of }
+import ./helpers {
+  answer, measure, open_lab, place_of, readings_of, set, start_tilt_test, store_readings, text_of,
+}
 
 with test_tabs
 
@@ -64,6 +66,20 @@ test "a student who skips the tilt test at the wrong dark position is told so" {
   expect text_of(tab, ".mistakes h2") == "1 quarter-turn mistake"
   expect text_of(tab, ".mistakes p")
     .ends_with("You tilted grain 47 by less than 15° before you chose.")
+}
+
+// Grain 27 is upright at a tilt of 8.
+test "a student who rightly says that a grain shines is sent to the step that went wrong" {
+  tab = open_lab()
+  start_tilt_test(tab, 27, 76)
+  answer(tab, "It stays dark")
+  set(tab, "Tilt", 20)
+  answer(tab, "It's dark")
+  expect text_of(tab, ".level") == "Lit · 27"
+  answer(tab, "It shines")
+  tab.click("See the debrief")
+  expect text_of(tab, ".mistakes p")
+    == "For grain 27, you were right that it shone, but the stage wasn't at the darkest point. Watch for the meter's lowest level."
 }
 
 // The five areas average 245.8 mm², and the slice's grains 70.7. The leans add up to 297.
