@@ -58,6 +58,7 @@ The proofs stop at the edge of rules/, but for the one about erasing. That the p
 - Proved: a reading that was taken within 15° of the wrong dark position is marked as a quarter turn out, unless it's on target anyway or the axis is within 5° of upright. One that was taken within 45° of the right position never is, and nor is a reading of so upright an axis.
 - Proved: upright and flat are only said to be swapped if the other answer would have been within 15°. If it would, a reading that was taken within 45° of the right position is marked so, unless it's on target anyway.
 - Proved: a grain's rank counts the slice's grains that have a smaller area, and the three bars count the chosen grains by their ranks. Size is judged from five grains on. Eight or more that all come from the largest third are always called a preference for large grains, and likewise for the smallest. Nobody is said to favor large grains unless their average rank is above the middle, or small ones unless it's below.
+- Only tested: that a student is blamed for the last step only if their answer went against the meter. An axis that's left a few degrees short of upright does shine, and the debrief then blames an earlier step.
 - Only tested: the areas, the averages, the debrief's wording, and the finding about any other choice of grains. That's a rank-sum test. It calls about one fair pick in twenty a preference for large grains, and as many a preference for small ones.
 
 **Each slice keeps its own notebook.**

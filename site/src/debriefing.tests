@@ -79,7 +79,7 @@ test "a student who rightly says that a grain shines is sent to the step that we
   answer(tab, "It shines")
   tab.click("See the debrief")
   expect text_of(tab, ".mistakes p")
-    == "For grain 27, you were right that it shone, but the stage wasn't at the darkest point. Watch for the meter's lowest level."
+    == "For grain 27, you were right that it shone, but only because an earlier step was out. Watch for the meter's lowest level."
 }
 
 // The five areas average 245.8 mm², and the slice's grains 70.7. The leans add up to 297.

@@ -59,6 +59,11 @@ pub fn Bench.pose(self) -> Pose {
   }
 }
 
+// How the stage stood when a reading's last step was answered.
+pub fn last_pose(taken: Reading) -> Pose {
+  Bench { step: :deciding, grain: taken.grain, turn: taken.turn, tilt: taken.tilt }.pose()
+}
+
 pub fn Bench.turn_to(edit self, degrees: Int) {
   claim if not old @step.can_turn { identical(self, old self) }
   claim if old @step.can_turn and 0 <= degrees < 360 { @turn == degrees }

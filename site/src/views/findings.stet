@@ -1,6 +1,8 @@
 // What the debrief says about a student's work.
+import ../rules/bench
 import ../rules/marking { Mark, Verdict }
 import ../rules/core { Core }
+import ../rules/optics
 import ../rules/sampling { Preference, Sample }
 
 // A test with less tilt than this may not light a grain at all.
@@ -50,8 +52,7 @@ pub fn explanation(marks: [Mark], verdict: Verdict) -> Text? {
     :on_target if found.size < marks.size => none
     :on_target => "Every axis that you recorded is where it should be."
     :quarter_turn => quarter_turns(found)
-    :wrong_stance =>
-      "For {named(found)}, you swapped upright and flat in the last step. Black means upright."
+    :wrong_stance => wrong_stances(found)
     :off_target => "For {named(found)}, the stage wasn't at the darkest point. Watch for the meter's lowest level."
   }
 }
@@ -61,6 +62,31 @@ fn quarter_turns(marks: [Mark]) -> Text {
   untested = marks.filter(mark => mark.reading.test_tilt < least_test_tilt)
   if untested.is_empty() { return text }
   "{text} You tilted {named(untested)} by less than {least_test_tilt}° before you chose."
+}
+
+// An axis that's a few degrees short of upright does shine, so the last answer may have been true.
+fn wrong_stances(marks: [Mark]) -> Text {
+  misread = marks.filter(mark => not rightly_called_shining(mark))
+  shining = marks.filter(rightly_called_shining)
+  var sentences = List<Text>()
+  if not misread.is_empty() {
+    sentences.push(
+      "For {named(misread)}, you swapped upright and flat in the last step. Black means upright."
+    )
+  }
+
+  if not shining.is_empty() {
+    sentences.push(
+      "For {named(shining)}, you were right that it shone, but only because an earlier step was out. Watch for the meter's lowest level."
+    )
+  }
+
+  sentences.join(" ")
+}
+
+fn rightly_called_shining(mark: Mark) -> Bool {
+  mark.reading.stance == :flat
+    and optics.level(mark.grain.axis, bench.last_pose(mark.reading)) > optics.dark_level
 }
 
 pub table choice_title(preference: Preference) -> Str {

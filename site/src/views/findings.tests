@@ -1,5 +1,5 @@
 import ../rules/bench { Answer, Bench }
-import ../rules/optics
+import ../rules/reading { Reading }
 import ../rules/slice { Grain, Slice }
 
 // Goes through the four steps, and gives what the debrief says and whether the last answer was
@@ -29,4 +29,20 @@ test "a student is blamed for the last step only if their answer went against th
       if said.contains("you were right that it shone") { expect was_true and answer == :flat }
     }
   }
+}
+
+test "a wrong last answer and a true one, in one notebook, each get their own sentence" {
+  marks = marking.mark_all(Slice(:young, 1), [
+    Reading { grain: 19, turn: 137, tilt: 6, stance: :upright },
+    Reading { grain: 27, turn: 76, tilt: 20, stance: :flat },
+  ])
+  expect explanation(marks, :wrong_stance)
+    == "For grain 19, you swapped upright and flat in the last step. Black means upright. For grain 27, you were right that it shone, but only because an earlier step was out. Watch for the meter's lowest level."
+}
+
+// Grain 27 is upright at a tilt of 8.
+test "a student who says that a black grain shines is told that they swapped the two" {
+  slice = Slice(:young, 1)
+  expect debrief_of(slice, slice.grain(27), 76, 8, :flat)
+    == ("For grain 27, you swapped upright and flat in the last step. Black means upright.", false)
 }
