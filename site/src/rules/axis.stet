@@ -78,4 +78,9 @@ pub proof fn the_angle_goes_by_the_nearer_end(axis: Axis, other: Axis) {
   claim every end in [axis.upper_end(), lower_end] {
     axis.angle_to(other) <= angle_between(end, other.upper_end())
   }
+
+  // Nor is it ever less than both ends' angles, which would pass a bad reading as on target.
+  claim any end in [axis.upper_end(), lower_end] {
+    axis.angle_to(other) == min(angle_between(end, other.upper_end()), 90)
+  }
 }
