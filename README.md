@@ -63,7 +63,7 @@ The proofs stop at the edge of rules/, but for the one about erasing. That the p
 
 **Each slice keeps its own notebook.**
 - Proved: recording adds just that reading, Undo takes off just the last, and Start over empties the notebook. None of them changes another slice's. Notebooks that haven't been damaged read back as they were saved.
-- Proved of the whole page, by Stet's experimental model of pages: Start over's erasing is only called after a yes to a question.
+- Proved of the whole page, by Stet's experimental model of pages: Start over's erasing is only called after a yes to a question. The compiler checks that nothing else calls the rule that erases a notebook. That Undo takes off one reading for a click, or for a double click, is only tested.
 - Only tested: that a saved reading which can't be read costs no other reading, of its own slice or of another. The browser's storage itself, which has no lock, so of two tabs that save within a few milliseconds, one may lose its reading.
 
 The page tests also cover dragging and touch, the keys, saving, two tabs at once and a phone's screen. They check that the debrief's table is whole, with no scrolling sideways, at widths from 320 to 1600 pixels. Its rows become cards where the columns wouldn't fit.

@@ -2,6 +2,7 @@ import widgets/dialog
 import widgets/tabs
 import ./archive
 import ./keys
+import ./rules/shelf
 import ./screens { Screen }
 import ./views/coach { Coach }
 import ./views/debrief { Debrief }
@@ -12,6 +13,7 @@ import ./views/stage { Stage }
 
 // A notebook is never erased unless the student has agreed to it.
 claim before archive.erase() { dialog.confirm returned true }
+claim never uses shelf.Shelf.erase except [archive.erase]
 
 view Page() {
   <div class="lab dark" on.keydown={if screens.current == :bench { keys.press(event) }}>
