@@ -7,6 +7,17 @@ A pretend slice of polar ice between crossed polarizing filters. Turn and tilt i
     stet prove
     stet release        # writes the site to site/dist
 
+## Open questions for the owner
+
+The spec doesn't settle these.
+
+1. **Should a quarter-turn mistake be named on an axis that leans by just 5°?** It never is. Follow the wrong direction on grain 3 of deep slice 1, and it reads "Dim · 4" in step 4. Saying that it shines is then 90° out, and is marked "Upright and flat swapped". The limit could be 4°, but the tilt test isn't promised to work at 5°.
+2. **Is the finding about size the one you want?** It goes by the grains' average rank. Twelve blind clicks on young slice 1, which favor large grains, are exposed about four times in five. Twelve picks at random are called a preference about one time in ten. Grains from the middle third alone get "No clear preference". And since a few huge grains raise the slice's average, "You favored large grains" can stand above "0.9 times the area". It could go by the three bars, compare with the middle grain, and leave out random picks.
+3. **Should the tutor say that the tilt test can't settle a nearly upright axis?** For leans of up to 5°, it may say "Tilting hardly lights it" while the meter reads "Dim", or even "Lit" if step 1 was left above 0. Its answer still ends on target.
+4. **Should the debrief hide the grains that haven't been measured?** After one reading it plots all 90 true axes, though without their numbers. It could wait for a dozen readings.
+5. **Should each tab have its own slice?** They share one, so choosing a slice in one tab drops a measurement that's under way in another.
+6. **Is it worth saving each reading by itself?** Two tabs that save at the same moment lose one reading. In Chromium that happened when both saved in the same millisecond, and never at 5 ms apart. Separate records would end that, but every notebook would have to be moved.
+
 ## Using it
 
 Drag the slice round, click a grain, and follow the coach:
@@ -28,7 +39,7 @@ There are three cores, each with 999 slices. The same core and number give every
 
 ## The rules that it keeps
 
-The proofs stop at the edge of rules/, but for the one about erasing. That the page passes those rules the right slice, readings and answers, and draws what they return, is only tested. So is anything that's worked out with sines and cosines.
+The proofs stop at the edge of rules/, but for those about erasing. That the page passes those rules the right slice, readings and answers, and draws what they return, is only tested. So is anything that's worked out with sines and cosines.
 
 **Each grain keeps one true axis.**
 - Checked by the compiler: other files can't change a slice's grains, and cutting one uses neither the clock nor fresh randomness.
@@ -36,7 +47,7 @@ The proofs stop at the edge of rules/, but for the one about erasing. That the p
 
 **A grain's brightness follows from that axis and the stage.**
 - Checked by the compiler: one function works it out, is given nothing else, and uses neither the clock nor randomness.
-- Only tested: its answers, against a second model of the two light waves that shares its color chart and its way of turning a bearing and a lean into a direction. That the page lights all 90 grains by it in each step, and that the meter is the picked grain's. That the four steps find axes of every lean up to 85° from the light alone.
+- Only tested: its answers, against a second model of the two light waves that shares its color chart and its way of turning a bearing and a lean into a direction. That the page lights all 90 grains by it in each step, and that the meter is the picked grain's. That the four steps find axes of every lean up to 85° from the light alone, and that the tutor leads there from any turn that reads "Dark".
 
 **From a meter at 0, the tilt test tells the two directions apart.** The meter stays "Dark" throughout in the right one, and rises above it at full tilt in the wrong one. That's only tested, at every turn and tilt, for each lean from 6° to 88°. It fails at 89° and 90°, but it's proved that no grain leans by over 85°. The warning is only tested too.
 
@@ -64,7 +75,7 @@ The proofs stop at the edge of rules/, but for the one about erasing. That the p
 **Each slice keeps its own notebook.**
 - Proved: recording adds just that reading, Undo takes off just the last, and Start over empties the notebook. None of them changes another slice's. Notebooks that haven't been damaged read back as they were saved.
 - Proved of the whole page, by Stet's experimental model of pages: Start over's erasing is only called after a yes to a question. The compiler checks that nothing else calls the rule that erases a notebook. That Undo takes off one reading for a click, or for a double click, is only tested.
-- Only tested: that a saved reading which can't be read costs no other reading, of its own slice or of another. The browser's storage itself, which has no lock, so of two tabs that save within a few milliseconds, one may lose its reading.
+- Only tested: that a saved reading which can't be read costs no other reading, of its own slice or of another, and that the student is told. That an earlier version's notebooks are kept. That nothing is saved where a crash could lose it, though a real crash has only been tried by hand. The browser's storage itself, which has no lock, so of two tabs that save within a few milliseconds, one may lose its reading.
 
 The page tests also cover dragging and touch, the keys, saving, two tabs at once and a phone's screen. They check that the debrief's table is whole, with no scrolling sideways, at widths from 320 to 1600 pixels. Its rows become cards where the columns wouldn't fit.
 
@@ -82,7 +93,7 @@ The page tests also cover dragging and touch, the keys, saving, two tabs at once
 
 | In site/src | What it has |
 |-|-|
-| rules/ | The axes, optics, slices, steps, notebooks and marking, with all but one of the claims. It has no vars or views |
+| rules/ | The axes, optics, slices, steps, notebooks and marking, with all the claims but those about erasing. It has no vars or views |
 | rules/golden/ | Each core's first slice, as the tests expect it |
 | archive.stet, lab.stet, screens.stet, keys.stet | The page's state: what's saved, the bench, the open tab and the keys |
 | views/ | The drawings and panels, each with its own style sheet |
