@@ -7,17 +7,6 @@ A pretend slice of polar ice between crossed polarizing filters. Turn and tilt i
     stet prove
     stet release        # writes the site to site/dist
 
-## Open questions for the owner
-
-The spec doesn't settle these.
-
-1. **Should a quarter-turn mistake be named on an axis that leans by just 5°?** It never is. Follow the wrong direction on grain 3 of deep slice 1, and it reads "Dim · 4" in step 4. Saying that it shines is then 90° out, and is marked "Upright and flat swapped". The limit could be 4°, but the tilt test isn't promised to work at 5°.
-2. **Is the finding about size the one you want?** It goes by the grains' average rank. Twelve blind clicks on young slice 1, which favor large grains, are exposed about four times in five. Twelve picks at random are called a preference about one time in ten. Grains from the middle third alone get "No clear preference". And since a few huge grains raise the slice's average, "You favored large grains" can stand above "0.9 times the area". It could go by the three bars, compare with the middle grain, and leave out random picks.
-3. **Should the tutor say that the tilt test can't settle a nearly upright axis?** For leans of up to 5°, it may say "Tilting hardly lights it" while the meter reads "Dim", or even "Lit" if step 1 was left above 0. Its answer still ends on target.
-4. **Should the debrief hide the grains that haven't been measured?** After one reading it plots all 90 true axes, though without their numbers. It could wait for a dozen readings.
-5. **Should each tab have its own slice?** They share one, so choosing a slice in one tab drops a measurement that's under way in another.
-6. **Is it worth saving each reading by itself?** Two tabs that save at the same moment lose one reading. In Chromium that happened when both saved in the same millisecond, and never at 5 ms apart. Separate records would end that, but every notebook would have to be moved.
-
 ## Using it
 
 Drag the slice round, click a grain, and follow the coach:
@@ -75,14 +64,16 @@ The proofs stop at the edge of rules/, but for those about erasing. That the pag
 **Each slice keeps its own notebook.**
 - Proved: recording adds just that reading, Undo takes off just the last, and Start over empties the notebook. None of them changes another slice's. Notebooks that haven't been damaged read back as they were saved.
 - Proved of the whole page, by Stet's experimental model of pages: Start over's erasing is only called after a yes to a question. The compiler checks that nothing else calls the rule that erases a notebook. That Undo takes off one reading for a click, or for a double click, is only tested.
-- Only tested: that a saved reading which can't be read costs no other reading, of its own slice or of another, and that the student is told. That an earlier version's notebooks are kept. That nothing is saved where a crash could lose it, though a real crash has only been tried by hand. The browser's storage itself, which has no lock, so of two tabs that save within a few milliseconds, one may lose its reading.
+- Only tested: that a saved reading which can't be read costs no other reading, of its own slice or of another, and that the student is told. That an earlier version's notebooks are kept. That nothing is saved where a crash could lose it, though a real crash has only been tried by hand. The browser's storage itself.
 
 The page tests also cover dragging and touch, the keys, saving, two tabs at once and a phone's screen. They check that the debrief's table is whole, with no scrolling sideways, at widths from 320 to 1600 pixels. Its rows become cards where the columns wouldn't fit.
 
-## Choices that the brief left open
+## Choices and limits
 
 - On target means within 5°, once the error has been rounded to a whole degree.
-- The debrief can be opened at any time, and a grain can be measured again afterward. It's practice, and not an exam.
+- The debrief can be opened at any time, and a grain can be measured again afterward. After one reading it plots all 90 true axes. It's practice, and not an exam.
+- Tabs share one choice of slice, so choosing a slice in one drops a measurement that's under way in another.
+- Two tabs that save in the same instant may lose a reading, since the browser's storage has no lock. In Chromium that happened in the same millisecond, and never at 5 ms apart.
 - No true axis leans by more than 85°, since the tilt test can hardly light a flatter one.
 - Light isn't bent at the ice's surface, so readings need no correction. The plot is an equal-area net of the upper hemisphere.
 - The slice is cut again from its number on each visit. So a change to how slices are cut would leave saved readings marked against other axes, and tests guard against that. Don't write their lists or checksums again to make them pass.
