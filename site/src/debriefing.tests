@@ -1,6 +1,7 @@
 import test_tabs { BrowserTab, css, role }
 import ./helpers {
-  answer, measure, open_lab, place_of, readings_of, set, start_tilt_test, store_readings, text_of,
+  answer, choose_core, measure, open_lab, place_of, readings_of, set, start_tilt_test,
+  store_readings, text_of,
 }
 
 with test_tabs
@@ -66,6 +67,36 @@ test "a student who skips the tilt test at the wrong dark position is told so" {
   expect text_of(tab, ".mistakes h2") == "1 quarter-turn mistake"
   expect text_of(tab, ".mistakes p")
     .ends_with("You tilted grain 47 by less than 15° before you chose.")
+}
+
+// Grain 3 of the deep ice leans by 5° toward 279°, so a turn of 81 is the wrong dark position.
+test "a quarter-turn mistake is named on a lean of 5°, unless the reading is on target anyway" {
+  (last_answer, title, verdict, error) = each(
+    ("It shines", "1 quarter-turn mistake", "Quarter turn out", "90°"),
+    ("It's black", "No quarter-turn mistakes", "On target", "5°"),
+  )
+
+  tab = open_lab()
+  choose_core(tab, :deep)
+  start_tilt_test(tab, 3, 81)
+  answer(tab, "It stays dark")
+  answer(tab, "It's dark")
+  expect text_of(tab, ".level") == "Dim · 4"
+  answer(tab, last_answer)
+  tab.click("See the debrief")
+  expect text_of(tab, ".mistakes h2") == title
+  expect text_of(tab, "tbody .verdict") == verdict
+  expect text_of(tab, "tbody td:nth-child(6)") == error
+}
+
+// Grain 56 of the deep ice leans by 4° toward 100°.
+test "a quarter-turn mistake isn't named on a lean of 4°" {
+  tab = open_lab()
+  choose_core(tab, :deep)
+  measure(tab, 56, 80, 0, "It shines")
+  tab.click("See the debrief")
+  expect text_of(tab, ".mistakes h2") == "No quarter-turn mistakes"
+  expect text_of(tab, "tbody .verdict") == "Upright and flat swapped"
 }
 
 // Grain 27 is upright at a tilt of 8.
