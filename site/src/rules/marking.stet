@@ -31,13 +31,13 @@ pub fn judge(taken: Reading, truth: Axis) -> Verdict {
   claim (result == :on_target) == (taken.axis().angle_to(truth) <= 5)
 
   // Following the wrong dark position is always exposed, unless the axis is too steep to matter.
-  claim if 75 <= askew <= 105 and truth.lean > 5 { result is :quarter_turn | :on_target }
+  claim if 75 <= askew <= 105 and truth.lean >= 5 { result is :quarter_turn | :on_target }
 
   // Nobody who followed the right one is accused of it.
   claim if askew <= 45 or askew >= 135 { result != :quarter_turn }
 
   // Nor is anyone whose axis is too steep to have a direction.
-  claim if truth.lean <= 5 { result != :quarter_turn }
+  claim if truth.lean <= 4 { result != :quarter_turn }
 
   // Upright and flat are only said to be swapped if the other answer would have been close. Someone
   // who followed the right dark position, and missed by just that, is always told.

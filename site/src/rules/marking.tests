@@ -1,3 +1,6 @@
+import ./bench { Answer, Bench }
+import ./core { flattest_lean }
+import ./optics
 import ./reading { Stance, Tilt }
 
 fn verdict(turn: Bearing, tilt: Tilt, stance: Stance, truth: Axis) -> Verdict {
@@ -26,6 +29,42 @@ test "a nearly upright axis can't be a quarter turn out" {
   expect verdict(0, 0, :upright, Axis(0, 3)) == :on_target
   expect verdict(0, 0, :flat, Axis(0, 3)) == :wrong_stance
   expect verdict(0, 30, :upright, Axis(0, 3)) == :off_target
+}
+
+// The verdict for each way of doing steps 3 and 4, after this answer to the tilt test.
+fn verdicts_after(tested: Bench, direction: Answer, truth: Axis) -> Set<Verdict> {
+  var verdicts = Set<Verdict>()
+  for tilt in -45..=45 {
+    for last_answer in [Answer.upright, :flat] {
+      var bench = tested
+      _ = bench.give(direction)
+      bench.tilt_to(tilt)
+      _ = bench.give(:dark)
+      verdicts.add(judge(bench.give(last_answer) else panic("nothing was recorded"), truth))
+    }
+  }
+
+  verdicts
+}
+
+// Here it's the meter that says which direction is right, and not the angles that judge goes by.
+test "going against the tilt test is named as a quarter turn, and going by it never is" {
+  for lean in 5..=flattest_lean {
+    truth = Axis(lean * 4, lean)
+    for turn in 0..360 {
+      var bench = Bench()
+      bench.pick(1)
+      bench.turn_to(turn)
+      if optics.level(truth, bench.pose()) > 0 { continue }
+      _ = bench.give(:dark)
+      bench.tilt_to(45)
+      lit_up = optics.level(truth, bench.pose()) > optics.dark_level
+      going_by = verdicts_after(bench, if lit_up { :lit_up } else { :stayed_dark }, truth)
+      going_against = verdicts_after(bench, if lit_up { :stayed_dark } else { :lit_up }, truth)
+      expect not going_by.has(:quarter_turn)
+      expect not going_against.has(:wrong_stance) and not going_against.has(:off_target)
+    }
+  }
 }
 
 test "a mistake that's been put right is marked by the later reading" {

@@ -73,8 +73,8 @@ test "the light agrees with a model of the two waves, from either end of the axi
 }
 
 // Turning the stage only adds to the axis's bearing, so one bearing for each lean meets every case.
-test "from a meter at 0, the tilt test stays Dark just in the right direction, for leans of 6 to 88" {
-  for lean in 6..=88 {
+test "from a meter at 0, the tilt test stays Dark just in the right direction, for leans of 5 to 88" {
+  for lean in 5..=88 {
     truth = Axis(lean * 4, lean)
     var directions_tried = Set<Bool>()
     for turn in 0..360 {

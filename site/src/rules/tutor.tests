@@ -47,7 +47,7 @@ test "in the tilt test, the meter says Dark throughout only for the right direct
 }
 
 test "careful work after a wrong answer to the tilt test is marked as a quarter turn out" {
-  for lean in 6..=flattest_lean {
+  for lean in 5..=flattest_lean {
     truth = Axis(40, lean)
     var bench = bench_at(320)
     _ = bench.give(:dark)
