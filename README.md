@@ -18,7 +18,7 @@ Drag the slice round, click a grain, and follow the coach:
 
 **Leave step 1 with the meter at 0,** and tilt fully each way. Then any reading above "Dark", even "Dim", counts as lighting up, and the coach says so. If you left it above 0, a faint glow can come in either direction, so step 2 gives that number and tells you to go back. The warning goes by the meter alone. It blocks nothing, and doesn't count as the tutor's help.
 
-That rule is for axes that lean by more than 5°. One that's more nearly upright reads 0 over a range of turns, so it may glow faintly in either direction, or in neither, with no warning.
+That rule is for axes that lean by 5° to 85°. One that's more nearly upright reads 0 over a range of turns, so it may glow faintly in either direction, or in neither, with no warning.
 
 **Back** takes back the last answer, with the quarter turn that "It lights up" gives the stage. How far you tilted in step 2 still counts in the debrief, unless you go back to step 1.
 
@@ -38,7 +38,7 @@ The proofs stop at the edge of rules/, but for those about erasing. That the pag
 - Checked by the compiler: one function works it out, is given nothing else, and uses neither the clock nor randomness.
 - Only tested: its answers, against a second model of the two light waves that shares its color chart and its way of turning a bearing and a lean into a direction. That the page lights all 90 grains by it in each step, and that the meter is the picked grain's. That the four steps find axes of every lean up to 85° from the light alone, and that the tutor leads there from any turn that reads "Dark".
 
-**From a meter at 0, the tilt test tells the two directions apart.** The meter stays "Dark" throughout in the right one, and rises above it at full tilt in the wrong one. That's only tested, at every turn and tilt, for each lean from 6° to 88°. It fails at 89° and 90°, but it's proved that no grain leans by over 85°. The warning is only tested too.
+**From a meter at 0, the tilt test tells the two directions apart.** The meter stays "Dark" throughout in the right one, and rises above it at full tilt in the wrong one. That's only tested, at every turn and tilt, for each lean from 5° to 85°. It's proved that no grain leans further. The warning is only tested too.
 
 **Opposite ends of an axis are the same answer.**
 - Proved: two directions, in whole degrees, make the same axis exactly when they're the same or opposite. Readings that follow the two ends, half a turn apart, give the same axis, the same verdict and the same error. The error is measured from whichever end of the recorded axis gives the smaller angle. Every axis can be recorded within the stage's limits.
@@ -55,9 +55,10 @@ The proofs stop at the edge of rules/, but for those about erasing. That the pag
 - Only tested: that the plots, the table, the counts and the download show that summary.
 
 **The debrief exposes quarter-turn mistakes, and a preference for large grains.**
-- Proved: a reading that was taken within 15° of the wrong dark position is marked as a quarter turn out, unless it's on target anyway or the axis is within 5° of upright. One that was taken within 45° of the right position never is, and nor is a reading of so upright an axis.
+- Proved: a reading that was taken within 15° of the wrong dark position is marked as a quarter turn out, unless it's on target anyway or the axis leans by 4° or less. One that was taken within 45° of the right position never is, and nor is a reading of so upright an axis.
 - Proved: upright and flat are only said to be swapped if the other answer would have been within 15°. If it would, a reading that was taken within 45° of the right position is marked so, unless it's on target anyway.
 - Proved: a grain's rank counts the slice's grains that have a smaller area, and the three bars count the chosen grains by their ranks. Size is judged from five grains on. Eight or more that all come from the largest third are always called a preference for large grains, and likewise for the smallest. Nobody is said to favor large grains unless their average rank is above the middle, or small ones unless it's below.
+- Only tested: that the meter agrees about which position is right. From a meter at 0, for leans of 5° to 85°, a student who goes by the tilt test is never marked as a quarter turn out, and one who goes against it always is, unless they're on target anyway.
 - Only tested: that a student is blamed for the last step only if their answer went against the meter. An axis that's left a few degrees short of upright does shine, and the debrief then blames an earlier step.
 - Only tested: the areas, the averages, the debrief's wording, and the finding about any other choice of grains. That's a rank-sum test. It calls about one fair pick in twenty a preference for large grains, and as many a preference for small ones.
 

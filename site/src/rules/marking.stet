@@ -10,6 +10,9 @@ pub const tolerance = 5
 // A mistake is still recognized when the rest of the reading is this many degrees out.
 const leeway = 15
 
+// From this lean on, the tilt test tells the two dark directions apart.
+const least_lean_with_direction = 5
+
 pub table Verdict | label: Str {
   on_target       | "On target"
   quarter_turn    | "Quarter turn out"
@@ -52,7 +55,7 @@ pub fn judge(taken: Reading, truth: Axis) -> Verdict {
 
   // An axis that's nearly upright has no bearing to get wrong.
   gap = gap_between(reading.bearing_across(taken.turn), truth.bearing)
-  if truth.lean > tolerance and gap >= 90 - leeway { return :quarter_turn }
+  if truth.lean >= least_lean_with_direction and gap >= 90 - leeway { return :quarter_turn }
 
   swapped = Reading { ..taken, stance: if taken.stance == :flat { :upright } else { :flat } }
   if swapped.axis().angle_to(truth) <= leeway { :wrong_stance } else { :off_target }
