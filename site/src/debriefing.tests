@@ -143,6 +143,28 @@ test "other choices of grains get other findings" {
   expect text_of(tab, ".thirds strong") == thirds
 }
 
+// These average 0.9 times the slice's mean area, which a few huge grains raise.
+const fairly_large: List<Int> = [9, 21, 28, 32, 34, 42, 46, 49, 59, 69, 73, 75]
+
+fn figure_of(percent: Int) -> Text {
+  "On average, your grains are larger than {percent}% of the slice's other grains. A fair pick gives about 50%."
+}
+
+test "each finding about size has a figure that bears it out, in which a grain counts once" {
+  (grains, title, percent) = each(
+    (fairly_large, "You favored large grains", 68),
+    (fairly_large + [9], "You favored large grains", 68),
+    ([14, 33, 48, 60, 62, 77, 82, 88], "You favored small grains", 4),
+    ([1, 2, 3, 4, 5, 6, 7, 8], "No clear preference for size", 63),
+    ([47], "Too few to judge your choice", 100),
+  )
+
+  tab = debrief_of(readings_of(grains))
+  expect text_of(tab, ".choice h2") == title
+  expect text_of(tab, ".choice p").starts_with(figure_of(percent))
+  expect not tab.screen().contains("times the area")
+}
+
 test "the table and the download have one row for each grain" {
   tab = debrief_of(mixed_work)
   expect text_of(tab, "tbody td:first-child") == "19 | 1 | 25 | 27 | 47"
