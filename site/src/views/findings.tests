@@ -1,3 +1,4 @@
+import random
 import ../rules/bench { Answer, Bench }
 import ../rules/reading { Reading }
 import ../rules/slice { Grain, Slice }
@@ -45,4 +46,34 @@ test "a student who says that a black grain shines is told that they swapped the
   slice = Slice(:young, 1)
   expect debrief_of(slice, slice.grain(27), 76, 8, :flat)
     == ("For grain 27, you swapped upright and flat in the last step. Black means upright.", false)
+}
+
+// Works out the figure from the areas, and not the ranks. Of two percents that are equally near, it
+// takes the higher.
+fn percent_by_areas(slice: Slice, chosen: [Grain]) -> Int {
+  smaller = chosen.sum(grain => Int(slice.grains.count(other => other.area < grain.area)))
+  List
+      .filled_by(101, percent => Int(percent))
+      .min_by(percent => ((percent * 89 * chosen.size - 100 * smaller).abs(), -percent))
+    else panic("there are no percents")
+}
+
+// The pools lean each way, so that many of the picks are close to being called a preference.
+test "for a pick of any size, the figure is right, and never goes against the finding" {
+  slice = Slice(each(Core.all), 1)
+  by_area = slice.grains.sorted_by(grain => grain.area)
+  var rng = random.new(1), findings_seen = Set<Preference>()
+  for (low, high) in [(0, 90), (0, 80), (10, 90), (0, 60), (30, 90)] {
+    for count in 1..=high - low {
+      chosen = rng.sample(by_area[low..high], count)
+      sample = sampling.assess(slice, chosen)
+      percent = percent_by_areas(slice, chosen)
+      expect choice(sample).starts_with("On average, your grains are larger than {percent}% of")
+      if sample.preference == :large { expect percent > 50 }
+      if sample.preference == :small { expect percent < 50 }
+      findings_seen.add(sample.preference)
+    }
+  }
+
+  expect findings_seen.size == Preference.all.size
 }
