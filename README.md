@@ -58,9 +58,10 @@ The proofs stop at the edge of rules/, but for those about erasing. That the pag
 - Proved: a reading that was taken within 15° of the wrong dark position is marked as a quarter turn out, unless it's on target anyway or the axis leans by 4° or less. One that was taken within 45° of the right position never is, and nor is a reading of so upright an axis.
 - Proved: upright and flat are only said to be swapped if the other answer would have been within 15°. If it would, a reading that was taken within 45° of the right position is marked so, unless it's on target anyway.
 - Proved: a grain's rank counts the slice's grains that have a smaller area, and the three bars count the chosen grains by their ranks. Size is judged from five grains on. Eight or more that all come from the largest third are always called a preference for large grains, and likewise for the smallest. Nobody is said to favor large grains unless their average rank is above the middle, or small ones unless it's below.
+- Proved: the figure under that finding is the share of the other 89 grains that are smaller, averaged over the chosen grains, to the nearest percent with a half going up. It's above 50% whenever the finding is large grains, and below 50% whenever it's small ones.
 - Only tested: that the meter agrees about which position is right. From a meter at 0, for leans of 5° to 85°, a student who goes by the tilt test is never marked as a quarter turn out, and one who goes against it always is, unless they're on target anyway.
 - Only tested: that a student is blamed for the last step only if their answer went against the meter. An axis that's left a few degrees short of upright does shine, and the debrief then blames an earlier step.
-- Only tested: the areas, the averages, the debrief's wording, and the finding about any other choice of grains. That's a rank-sum test. It calls about one fair pick in twenty a preference for large grains, and as many a preference for small ones.
+- Only tested: the areas, the average leans, the debrief's wording, and the finding about any other choice of grains. That's a rank-sum test. It calls about one fair pick in twenty a preference for large grains, and as many a preference for small ones. Grains from the middle third alone are never called a preference.
 
 **Each slice keeps its own notebook.**
 - Proved: recording adds just that reading, Undo takes off just the last, and Start over empties the notebook. None of them changes another slice's. Notebooks that haven't been damaged read back as they were saved.

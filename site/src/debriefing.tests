@@ -113,13 +113,13 @@ test "a student who rightly says that a grain shines is sent to the step that we
     == "For grain 27, you were right that it shone, but only because an earlier step was out. Watch for the meter's lowest level."
 }
 
-// The five areas average 245.8 mm², and the slice's grains 70.7. The leans add up to 297.
+// The five ranks add up to 420, which is 94.4% of five times 89. The leans add up to 297.
 test "choosing five large grains is exposed, and the repeated one counts once" {
   tab = debrief_of(mixed_work)
   expect text_of(tab, ".choice h2") == "You favored large grains"
   expect text_of(tab, ".thirds strong") == "0 | 0 | 5"
   expect (tab.attribute(css(".thirds .bar:nth-child(8) span"), "style") else "").contains("100%")
-  expect text_of(tab, ".choice p").starts_with("Your average grain has 3.5 times the area")
+  expect text_of(tab, ".choice p").starts_with(figure_of(94))
   expect text_of(tab, ".leans")
     .starts_with("Your grains truly lean 59° on average, and the whole slice 57°.")
   expect tab.count(css(".cell.skipped")) == 85

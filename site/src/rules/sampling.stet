@@ -35,21 +35,38 @@ pub fn preference(ranks: [Size]) -> Preference {
   if not (is_unlikely and is_sizable) { :even } else if excess > 0 { :large } else { :small }
 }
 
-pub data Sample {
-  preference: Preference,
-  // How many grains were chosen from each SizeClass, in order.
-  counts: List<Size>,
-  // The chosen grains' mean area, as a multiple of the slice's.
-  area_ratio: F64,
-  // Both of these are means of the true leans, so only the choice of grains can part them.
-  chosen_lean: F64,
-  slice_lean: F64,
+// A rank counts the smaller grains, so this is the mean rank as a percent of the other 89.
+fn percentile(ranks: [Size]) -> Int {
+  require not ranks.is_empty()
+
+  // It's the nearest whole percent, and a half goes up.
+  spec total = ranks.sum(rank => Int(rank))
+  claim (2 * result - 1) * 89 * ranks.size <= 200 * total < (2 * result + 1) * 89 * ranks.size
+
+  others = (grain_count - 1) * Int(ranks.size)
+  (200 * ranks.sum(rank => Int(rank)) + others) / (2 * others)
 }
+
+pub type Sample {
+  pub readonly preference: Preference,
+  // How many grains were chosen from each SizeClass, in order.
+  pub readonly counts: List<Size>,
+  // The percent of the slice's other grains that a chosen one is larger than, on average.
+  pub readonly percentile: Int,
+  // Both of these are means of the true leans, so only the choice of grains can part them.
+  pub readonly chosen_lean: F64,
+  pub readonly slice_lean: F64,
+}
+  // The figure never goes against the finding.
+  claim if @preference == :large { @percentile > 50 }
+  claim if @preference == :small { @percentile < 50 }
 
 pub fn assess(slice: Slice, chosen: [Grain]) -> Sample {
   require not chosen.is_empty()
 
   claim result.preference == preference(chosen.map(grain => grain.rank))
+
+  claim result.percentile == percentile(chosen.map(grain => grain.rank))
 
   // The three bars count each chosen grain once, in its own third.
   claim result.counts == [
@@ -58,10 +75,11 @@ pub fn assess(slice: Slice, chosen: [Grain]) -> Sample {
     chosen.count(grain => grain.rank >= 60),
   ]
 
+  ranks = chosen.map(grain => grain.rank)
   Sample {
-    preference: preference(chosen.map(grain => grain.rank)),
+    preference: preference(ranks),
     counts: SizeClass.all.map(size => chosen.count(grain => grain.size_class() == size)),
-    area_ratio: mean(chosen, grain => grain.area) / mean(slice.grains, grain => grain.area),
+    percentile: percentile(ranks),
     chosen_lean: mean(chosen, grain => F64(grain.axis.lean)),
     slice_lean: mean(slice.grains, grain => F64(grain.axis.lean)),
   }

@@ -97,7 +97,7 @@ pub table choice_title(preference: Preference) -> Str {
 }
 
 pub fn choice(sample: Sample) -> Text {
-  ratio = "Your average grain has {sample.area_ratio.to_fixed(1)} times the area of the slice's average grain."
+  figure = "On average, your grains are larger than {sample.percentile}% of the slice's other grains. A fair pick gives about 50%."
   remark = match sample.preference {
     :too_few => "It takes {sampling.fewest_to_judge} grains to tell a habit from luck."
     :large => "Large ones are easier to see and to hit, but a fair pick would end each bar near its tick. Try picking at random."
@@ -106,7 +106,7 @@ pub fn choice(sample: Sample) -> Text {
     :even => "A fair pick would end each bar near its tick, and yours isn't far enough off to call a habit."
   }
 
-  "{ratio} {remark}"
+  "{figure} {remark}"
 }
 
 pub fn story(core: Core) -> Str {
