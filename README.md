@@ -73,6 +73,8 @@ The page tests also cover dragging and touch, the keys, saving, two tabs at once
 ## Choices and limits
 
 - On target means within 5°, once the error has been rounded to a whole degree.
+- The finding about size goes by the grains' average rank. A random pick is sometimes called a preference, so the debrief says that it may have been luck.
+- The key to the debrief's map names the colors that its grains have just then, and no others.
 - The debrief can be opened at any time, and a grain can be measured again afterward. After one reading it plots all 90 true axes. It's practice, and not an exam.
 - Tabs share one choice of slice, so choosing a slice in one drops a measurement that's under way in another.
 - Two tabs that save in the same instant may lose a reading, since the browser's storage has no lock. In Chromium that happened in the same millisecond, and never at 5 ms apart.

@@ -165,6 +165,45 @@ test "each finding about size has a figure that bears it out, in which a grain c
   expect not tab.screen().contains("times the area")
 }
 
+test "either preference, and no other finding, ends by allowing for luck" {
+  (grains, is_preference) = each<(List<Int>, Bool)>(
+    (fairly_large, true),
+    ([14, 33, 48, 60, 62, 77, 82, 88], true),
+    ([1, 2, 3, 4, 5, 6, 7, 8], false),
+    ([47], false),
+  )
+
+  luck = "If you did pick at random, this was luck, which does it about one time in twenty."
+  said = text_of(debrief_of(readings_of(grains)), ".choice p")
+  expect if is_preference { said.ends_with(luck) } else { not said.contains(luck) }
+}
+
+test "the map's key names each color that's on the map, and no other" {
+  (notebook, names) = each(
+    (
+      Text(mixed_work),
+      "On target | Quarter turn out | Upright and flat swapped | Off target | Not measured",
+    ),
+    (Text(`[{"grain": 47, "turn": 33, "tilt": 31, "stance": "flat"}]`), "On target | Not measured"),
+    (readings_of(List.filled_by(90, i => i + 1)), "Quarter turn out | Off target"),
+  )
+
+  tab = debrief_of(notebook)
+  expect text_of(tab, ".choice .legend li") == names
+
+  // A class gives its color to both the grains and their swatch.
+  for (class, name) in [
+    ("on_target", "On target"),
+    ("quarter_turn", "Quarter turn out"),
+    ("wrong_stance", "Upright and flat swapped"),
+    ("off_target", "Off target"),
+    ("skipped", "Not measured"),
+  ] {
+    is_on_map = tab.count(css(".cell.{class}")) > 0
+    expect text_of(tab, ".choice li:has(.key.{class})") == if is_on_map { name } else { "" }
+  }
+}
+
 test "the table and the download have one row for each grain" {
   tab = debrief_of(mixed_work)
   expect text_of(tab, "tbody td:first-child") == "19 | 1 | 25 | 27 | 47"

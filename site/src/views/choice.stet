@@ -1,6 +1,6 @@
 // The debrief's card about which grains the student chose.
 import ../archive
-import ../rules/marking { Mark }
+import ../rules/marking { Mark, Verdict }
 import ../rules/sampling { Sample }
 import ../rules/slice { SizeClass }
 import ./drawing
@@ -22,6 +22,16 @@ pub view Choice(marks: List<Mark>, sample: Sample) {
         />
       }
     </svg>
+    <ul class="legend" aria-label="Key to the map">
+      for verdict in Verdict.all key verdict.name {
+        if marks.any(mark => mark.verdict == verdict) {
+          <li><span class="key {verdict.name}"></span>{verdict.label}</li>
+        }
+      }
+      if marks.size < archive.slice.grains.size {
+        <li><span class="key skipped"></span>"Not measured"</li>
+      }
+    </ul>
     <div class="thirds">
       for size in SizeClass.all key size.name {
         count = sample.counts[Int(size)]

@@ -106,7 +106,8 @@ pub fn choice(sample: Sample) -> Text {
     :even => "A fair pick would end each bar near its tick, and yours isn't far enough off to call a habit."
   }
 
-  "{figure} {remark}"
+  if sample.preference is not (:large | :small) { return "{figure} {remark}" }
+  "{figure} {remark} If you did pick at random, this was luck, which does it about one time in twenty."
 }
 
 pub fn story(core: Core) -> Str {
