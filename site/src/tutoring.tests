@@ -1,5 +1,6 @@
 import test_tabs { wait }
 import ./helpers { answer, ask, choose_core, grain, open_lab, set, start_tilt_test, text_of }
+import ./rules/core { Core }
 
 with test_tabs
 
@@ -47,7 +48,7 @@ test "the debrief says that the tutor helped" {
   expect text_of(tab, ".basis").ends_with("The tutor helped with 1 grain.")
 }
 
-// Grain 56 of the deep ice leans by 4°, so it's dark all the way round and any turn will do.
+// Grain 56 of the deep ice leans by 4°, so it reads Dark all the way round.
 test "the tutor accepts in step 4 the tilt that it chose in step 3, even if that's only Dim" {
   tab = open_lab()
   choose_core(tab, :deep)
@@ -57,4 +58,44 @@ test "the tutor accepts in step 4 the tilt that it chose in step 3, even if that
   expect text_of(tab, ".level") == "Dim · 4"
   answer(tab, "It's dark")
   expect ask(tab).ends_with("Press “It's black”.")
+}
+
+test "step 1 asks for a meter at 0" {
+  tab = open_lab()
+  tab.click(grain(47))
+  expect text_of(tab, ".instruction p")
+    == "Drag the slice round until the outlined grain is as black as it gets, and the meter reads 0. If it reads 0 all the way round, any turn will do."
+}
+
+test "the tutor puts a glow in the right direction down to step 1, if that was left above 0" {
+  (core, number, turn, left_at, glow) =
+    each((Core.young, 47, 34, "Dark · 3", "Dim · 6"), (Core.deep, 56, 19, "Dark · 2", "Dim · 14"))
+
+  tab = open_lab()
+  choose_core(tab, core)
+  start_tilt_test(tab, number, turn)
+  expect text_of(tab, ".level") == left_at
+  expect ask(tab) == "It glows only because step 1 was left above 0. Press “It stays dark”."
+  expect text_of(tab, ".level") == glow
+}
+
+// Grain 68 of the deep ice's second slice leans by 2° toward 328°.
+test "the tutor says that either line will do, if a grain glows though step 1 was left at 0" {
+  tab = open_lab()
+  choose_core(tab, :deep)
+  tab.type("Slice", "2")
+  tab.press("enter")
+  start_tilt_test(tab, 68, 142)
+  expect text_of(tab, ".level") == "Dark · 0"
+  expect ask(tab)
+    == "This axis is so nearly upright that either line will do. Press “It stays dark”."
+  expect text_of(tab, ".level") == "Dim · 5"
+}
+
+test "the tutor says that tilting hardly lights a grain that stays Dark" {
+  tab = open_lab()
+  start_tilt_test(tab, 47, 33)
+  expect ask(tab)
+    == "Tilting hardly lights it, so the axis is on the blue line. Press “It stays dark”."
+  expect text_of(tab, ".level") == "Dark · 0"
 }
