@@ -11,7 +11,7 @@ A pretend slice of polar ice between crossed polarizing filters. Turn and tilt i
 
 Drag the slice round, click a grain, and follow the coach:
 
-1. Turn until the grain is dark. That leaves two directions, a quarter turn apart.
+1. Turn until the grain is dark, and the meter reads 0. That leaves two directions, a quarter turn apart.
 2. Tilt. Whether the grain stays dark tells you which of them is right.
 3. Tilt until it's dark again, which gives the axis's slope.
 4. Say whether it's black or shines. The axis then goes on the circular plot.
@@ -22,7 +22,9 @@ That rule is for axes that lean by 5° to 85°. One that's more nearly upright r
 
 **Back** takes back the last answer, with the quarter turn that "It lights up" gives the stage. How far you tilted in step 2 still counts in the debrief, unless you go back to step 1.
 
-**Show me** does the moving for any step. After a dozen grains, open the **Debrief**, which reveals the true axes, names your mistakes, and says whether you favored large grains. **How it works** explains the optics and lists the keys.
+**Show me** does the moving for any step. If the tutor advises "It stays dark" while the meter reads above "Dark", it says why: step 1 was left above 0, or else the axis is so nearly upright that either line will do.
+
+After a dozen grains, open the **Debrief**, which reveals the true axes, names your mistakes, and says whether you favored large grains. **How it works** explains the optics and lists the keys.
 
 There are three cores, each with 999 slices. The same core and number give everyone the same slice, so a class can share one. The browser keeps a notebook for each.
 
@@ -39,6 +41,8 @@ The proofs stop at the edge of rules/, but for those about erasing. That the pag
 - Only tested: its answers, against a second model of the two light waves that shares its color chart and its way of turning a bearing and a lean into a direction. That the page lights all 90 grains by it in each step, and that the meter is the picked grain's. That the four steps find axes of every lean up to 85° from the light alone, and that the tutor leads there from any turn that reads "Dark".
 
 **From a meter at 0, the tilt test tells the two directions apart.** The meter stays "Dark" throughout in the right one, and rises above it at full tilt in the wrong one. That's only tested, at every turn and tilt, for each lean from 5° to 85°. It's proved that no grain leans further. The warning is only tested too.
+
+**What the tutor says of the light agrees with the meter,** once the stage has come to rest. That's only tested, in each step, for every lean and from every turn.
 
 **Opposite ends of an axis are the same answer.**
 - Proved: two directions, in whole degrees, make the same axis exactly when they're the same or opposite. Readings that follow the two ends, half a turn apart, give the same axis, the same verdict and the same error. The error is measured from whichever end of the recorded axis gives the smaller angle. Every axis can be recorded within the stage's limits.

@@ -105,7 +105,7 @@ pub action show_me() {
   picked = @grain else return
   @bench.note_help()
   given = tutor.advise(@bench, picked.axis)
-  if given is :move_and_answer(goal, _) {
+  if given is :move_and_answer(goal, _, _) {
     dial = @bench.main_dial()
     for setting in trace.passed(dial, @bench.setting(dial), goal) {
       move(dial, setting)

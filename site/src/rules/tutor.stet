@@ -6,26 +6,36 @@ import ./pose { Pose }
 import ./reading { max_tilt }
 import ./trace
 
+// Why a grain may glow in the tilt test, though the answer is that it stays dark.
+pub type StrayGlow = left_above_zero | nearly_upright
+
 pub type Advice =
-  | move_and_answer(setting: Int, answer: Answer)
+  | move_and_answer(setting: Int, answer: Answer, stray_glow: StrayGlow?)
   | not_dark_when_level
   | wrong_direction
   | not_dark_when_nodded
 
 pub fn advise(bench: Bench, axis: Axis) -> Advice {
   turn = F64(bench.turn)
-  if bench.step is :exploring | :darkening { return :move_and_answer(darkest(bench, axis), :dark) }
+  if bench.step is :exploring | :darkening {
+    return :move_and_answer(darkest(bench, axis), :dark, none)
+  }
+
   if not is_dark(axis, Pose { turn }) { return :not_dark_when_level }
 
   // Of two dark positions a quarter turn apart, the wrong one glows more when it's tilted.
   (glow, tilt) = brightest_tilt(axis, turn)
   lights_up = glow > brightest_tilt(axis, turn + 90.0).0 + optics.dark_level
   if bench.step == :testing {
-    return :move_and_answer(tilt, if lights_up { :lit_up } else { :stayed_dark })
+    if lights_up { return :move_and_answer(tilt, :lit_up, none) }
+    if glow <= optics.dark_level { return :move_and_answer(tilt, :stayed_dark, none) }
+    left_at = optics.level(axis, Pose { turn })
+    cause: StrayGlow = if left_at > 0 { :left_above_zero } else { :nearly_upright }
+    return :move_and_answer(tilt, :stayed_dark, cause)
   }
 
   if lights_up { return :wrong_direction }
-  if bench.step == :sloping { return :move_and_answer(darkest(bench, axis), :dark) }
+  if bench.step == :sloping { return :move_and_answer(darkest(bench, axis), :dark, none) }
 
   // A nearly upright axis may be no better than Dim at any whole degree, and then that has to do.
   var nodded = copy bench
@@ -35,7 +45,7 @@ pub fn advise(bench: Bench, axis: Axis) -> Advice {
     return :not_dark_when_nodded
   }
 
-  :move_and_answer(bench.tilt, if is_dark(axis, bench.pose()) { :upright } else { :flat })
+  :move_and_answer(bench.tilt, if is_dark(axis, bench.pose()) { :upright } else { :flat }, none)
 }
 
 fn is_dark(axis: Axis, pose: Pose) -> Bool { optics.level(axis, pose) <= optics.dark_level }

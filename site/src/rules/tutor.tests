@@ -12,7 +12,7 @@ fn bench_at(turn: Int) -> Bench {
 
 // Moves the dial as the tutor says, and returns the answer that it recommends.
 fn follow(edit bench: Bench, axis: Axis) -> Answer {
-  :move_and_answer(setting, answer) = advise(bench, axis) else panic("the tutor says to go back")
+  :move_and_answer(setting, answer, _) = advise(bench, axis) else panic("the tutor says to go back")
   if bench.main_dial() == :turn { bench.turn_to(setting) } else { bench.tilt_to(setting) }
   answer
 }

@@ -2,7 +2,7 @@
 import ../rules/axis { Axis }
 import ../rules/bench { Answer, Step }
 import ../rules/optics { Level }
-import ../rules/tutor { Advice }
+import ../rules/tutor { Advice, StrayGlow }
 
 pub fn direction(axis: Axis) -> Text { "bearing {axis.bearing}°, lean {axis.lean}°" }
 
@@ -17,7 +17,7 @@ pub table title(step: Step) -> Str {
 pub fn instruction(step: Step) -> Str {
   match step {
     :exploring => "Click any grain to measure it."
-    :darkening => "Drag the slice round until the outlined grain is as black as it gets, and the meter is at its lowest. If it's dark all the way round, any turn will do."
+    :darkening => "Drag the slice round until the outlined grain is as black as it gets, and the meter reads 0. If it reads 0 all the way round, any turn will do."
     :testing => "The axis runs along the blue line or the amber one. Tilt well over to each side. If the grain stays dark, it's blue. If it lights up, it's amber."
     :sloping => "The axis now runs left to right, but how steeply? The stage has nodded back to relight the grain. Tilt until it's as black as it gets."
     :deciding => "The filters have swung by 45°. If the grain is still black, its axis points straight at you. If it shines, the axis lies flat across your view."
@@ -42,7 +42,8 @@ pub table label(answer: Answer) -> Str {
 
 pub fn advice(given: Advice) -> Text {
   match given {
-    :move_and_answer(_, answer) => "{observation(answer)} Press “{label(answer)}”."
+    :move_and_answer(_, answer, none) => "{observation(answer)} Press “{label(answer)}”."
+    :move_and_answer(_, answer, some(cause)) => "{explanation(cause)} Press “{label(answer)}”."
     :not_dark_when_level => "The grain isn't dark when the stage is level. Go back to step 1."
     :wrong_direction => "You're a quarter turn from the right direction. Go back to step 2."
     :not_dark_when_nodded => "The grain wasn't dark at this tilt. Go back to step 3."
@@ -55,4 +56,9 @@ table observation(answer: Answer) -> Str {
   :lit_up      => "Tilting lets light through, so the axis is on the amber line."
   :upright     => "It's still black, so you're looking down its axis."
   :flat        => "It shines, so its axis lies across your view."
+}
+
+table explanation(cause: StrayGlow) -> Str {
+  :left_above_zero => "It glows only because step 1 was left above 0."
+  :nearly_upright  => "This axis is so nearly upright that either line will do."
 }

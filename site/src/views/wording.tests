@@ -34,7 +34,7 @@ fn is_borne_out(said: Str, bench: Bench, truth: Axis) -> Bool {
 fn shown(before: Bench, truth: Axis) -> Bench {
   var bench = before
   given = tutor.advise(bench, truth)
-  if given is :move_and_answer(setting, _) {
+  if given is :move_and_answer(setting, _, _) {
     if bench.main_dial() == :turn { bench.turn_to(setting) } else { bench.tilt_to(setting) }
   }
 
