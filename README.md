@@ -22,11 +22,22 @@ That rule is for axes that lean by 5° to 85°. One that's more nearly upright r
 
 **Back** takes back the last answer, with the quarter turn that "It lights up" gives the stage. How far you tilted in step 2 still counts in the debrief, unless you go back to step 1.
 
-**Show me** does the moving for any step. If the tutor advises "It stays dark" while the meter reads above "Dark", it says why: step 1 was left above 0, or else the axis is so nearly upright that either line will do.
+**Show me** does the moving for any step. If the tutor advises "It stays dark" while the meter reads above "Dark", it says why: step 1 was left above 0, or else the axis is so nearly upright that either line will do. While its advice shows in step 2, the line about a faint glow is hidden.
 
 After a dozen grains, open the **Debrief**, which reveals the true axes, names your mistakes, and says whether you favored large grains. **How it works** explains the optics and lists the keys.
 
 There are three cores, each with 999 slices. The same core and number give everyone the same slice, so a class can share one. The browser keeps a notebook for each.
+
+## The fabric
+
+From five grains on, the bench works out the ice's fabric from your plot.
+
+- **The strengths** are the eigenvalues of the axes' orientation tensor, largest first. Each is rounded down to hundredths, and those left over go to the largest remainders, one each. A tie, to within a millionth, goes to the earlier.
+- **The weighting** is "By count" or "By area". The switch is on the bench and in the debrief, holds for every slice, and is remembered. It changes nothing but the fabric.
+- **The pattern** goes by the strengths as shown, a, b and c. Unless n × (a² + b² + c² − 1/3) is above 1.5, there's "No clear pattern". Otherwise it's a "Cluster" if a − b is at least 2 × (b − c), and else a "Girdle". By count, n is the number of grains. By area, it's their total area squared, over the sum of their squared areas.
+- **The direction** is a cluster's main axis, the first eigenvector, or a girdle's pole, the third. The plot marks it, and draws a girdle's arc.
+
+The debrief gives the same for your readings, your grains' true axes and the whole slice. It says how far your measuring and your choice of grains each moved the tensor, and which to improve.
 
 ## The rules that it keeps
 
@@ -67,6 +78,10 @@ The proofs stop at the edge of rules/, but for those about erasing. That the pag
 - Only tested: that a student is blamed for the last step only if their answer went against the meter. An axis that's left a few degrees short of upright does shine, and the debrief then blames an earlier step.
 - Only tested: the areas, the average leans, the debrief's wording, and the finding about any other choice of grains. That's a rank-sum test. It calls about one fair pick in twenty a preference for large grains, and as many a preference for small ones. Grains from the middle third alone are never called a preference.
 
+**The student's fabric comes from their latest recorded axes, and the grains' areas, alone.** It gives away no true axis, and the order of measuring, repeats and which end was followed make no difference.
+
+**The strengths shown are never negative, never rise from first to third, and add up to exactly 1.00.**
+
 **Each slice keeps its own notebook.**
 - Proved: recording adds just that reading, Undo takes off just the last, and Start over empties the notebook. None of them changes another slice's. Notebooks that haven't been damaged read back as they were saved.
 - Proved of the whole page, by Stet's experimental model of pages: Start over's erasing is only called after a yes to a question. The compiler checks that nothing else calls the rule that erases a notebook. That Undo takes off one reading for a click, or for a double click, is only tested.
@@ -79,6 +94,7 @@ The page tests also cover dragging and touch, the keys, saving, two tabs at once
 - On target means within 5°, once the error has been rounded to a whole degree.
 - The finding about size goes by the grains' average rank. A random pick is sometimes called a preference, so the debrief says that it may have been luck.
 - The key to the debrief's map names the colors that its grains have just then, and no others.
+- The debrief's plot of mistakes leaves out a grain's number where it would print over a lower one. A number that isn't printed hides no other.
 - The debrief can be opened at any time, and a grain can be measured again afterward. After one reading it plots all 90 true axes. It's practice, and not an exam.
 - Tabs share one choice of slice, so choosing a slice in one drops a measurement that's under way in another.
 - Two tabs that save in the same instant may lose a reading, since the browser's storage has no lock. In Chromium that happened in the same millisecond, and never at 5 ms apart.
