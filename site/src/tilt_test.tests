@@ -53,10 +53,12 @@ test "the warning goes by the turn that was left, even if the stage hadn't got t
   expect text_of(tab, ".level").starts_with("Lit") and hint(tab) == warning_of(3)
 }
 
-test "the warning outlasts the tutor and Back from step 3, until step 1 is left at 0" {
+test "the warning returns after the tutor's advice and Back from step 3, until step 1 is left at 0" {
   tab = open_lab()
   start_tilt_test(tab, 47, 34)
-  expect ask(tab).ends_with("Press “It stays dark”.") and hint(tab) == warning_of(3)
+  expect ask(tab).ends_with("Press “It stays dark”.") and hint(tab) == ""
+  set(tab, "Tilt", 10)
+  expect hint(tab) == warning_of(3)
   answer(tab, "It lights up")
   answer(tab, "Back")
   expect hint(tab) == warning_of(3)

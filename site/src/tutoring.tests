@@ -90,6 +90,12 @@ test "the tutor says that either line will do, if a grain glows though step 1 wa
   expect ask(tab)
     == "This axis is so nearly upright that either line will do. Press “It stays dark”."
   expect text_of(tab, ".level") == "Dim · 5"
+
+  // The coach's rule would contradict that, so it's hidden until the student moves the stage.
+  rule = "Any reading above “Dark”, even “Dim”, counts as lighting up."
+  expect not tab.is_visible(rule)
+  set(tab, "Tilt", 10)
+  expect tab.is_visible(rule) and text_of(tab, ".advice") == ""
 }
 
 test "the tutor says that tilting hardly lights a grain that stays Dark" {

@@ -62,8 +62,8 @@ view Measuring(grain: Grain) {
       <p class="advice">{wording.advice(advice)}</p>
     } else {
       <p>{wording.instruction(@step)}</p>
+      if @step == :testing { <Glow grain={grain}/> }
     }
-    if @step == :testing { <Glow grain={grain}/> }
   </div>
   <Meter grain={grain}/>
   if @step != :deciding { <DialControl dial={lab.bench.main_dial()}/> }
