@@ -1,8 +1,9 @@
 import test_tabs { BrowserTab, css, role }
 import ./helpers {
-  answer, choose_core, measure, open_lab, place_of, readings_of, set, start_tilt_test,
-  store_readings, text_of,
+  answer, choose_core, measure, open_lab, open_with, place_of, reading_at, readings_of, set,
+  start_tilt_test, store_readings, text_of,
 }
+import ./rules/axis { Axis }
 
 with test_tabs
 
@@ -50,7 +51,11 @@ test "the debrief counts each grain once, and explains each kind of mistake" {
 test "the plot joins each grain's latest reading to its true axis" {
   tab = debrief_of(mixed_work)
   expect tab.count(css(".comparison")) == 5
-  expect text_of(tab, ".comparison.quarter_turn text") == "1 | 27"
+  expect tab.count(css(".comparison.quarter_turn")) == 2
+  expect tab.count(css(".comparison.quarter_turn:is([data-mark='1'], [data-mark='27'])")) == 2
+
+  // Grains 1 and 27 were both recorded upright, and 19 just beside them, so only 1 is numbered.
+  expect text_of(tab, ".comparison text") == "1 | 25"
 
   // A lean of 66° is 77.0 from the middle, and one of 61° is 71.8.
   expect place_of(tab, "[data-mark='1'] .answer") == "translate(0.0 0.0)"
@@ -239,4 +244,26 @@ test "a reading from beyond the plot's rim is marked by the axis's nearer end, w
   store_readings(tab, `[{"grain": 19, "turn": 137, "tilt": -2, "stance": "flat"}]`)
   expect text_of(tab, "tbody td").contains("133°, 88° | 313°, 84° | 8°")
   expect tab.count(css(".mistakes small")) == 1
+}
+
+// Grain 9's true axis is at 128°, 24°.
+test "a grain's number is left out just where it would print over a lower one" {
+  (axes, numbers) = each(
+    ([Axis(57, 59), Axis(57, 59), Axis(57, 59)], "9"),
+    ([Axis(57, 59), Axis(60, 61), Axis(57, 75)], "9 | 28"),
+    // A number that isn't printed hides no other.
+    ([Axis(0, 50), Axis(0, 54), Axis(0, 58)], "9 | 28"),
+    ([Axis(128, 24), Axis(128, 24), Axis(128, 24)], "21"),
+    // Side by side, two digits need more room than one.
+    ([Axis(90, 50), Axis(90, 58), Axis(90, 66)], "9 | 21"),
+  )
+
+  tab = open_with(:young, [
+    reading_at(28, axes[2]),
+    reading_at(9, axes[0]),
+    reading_at(21, axes[1]),
+  ])
+  tab.click("See the debrief")
+  expect text_of(tab, ".comparison text") == numbers
+  expect tab.count(css(".comparison")) == 3 and tab.count(css("tbody .verdict")) == 3
 }

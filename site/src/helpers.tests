@@ -1,6 +1,10 @@
 // Steps and questions that the page tests share. The page opens on slice 1 of the young ice.
+import json
 import test_tabs { BrowserTab, css, open_tab, wait }
+import ./rules/axis { Axis }
 import ./rules/core { Core }
+import ./rules/reading { Reading, max_tilt }
+import ./rules/slice { GrainNumber }
 
 // The stage glides for the same time at any frame rate, and a low one makes the tests quick.
 pub fn open_lab() -> BrowserTab {
@@ -80,4 +84,22 @@ pub fn readings_of(grains: [Int]) -> Text {
   readings =
     grains.map(number => `{"turn": 0, "tilt": 0, "stance": "flat", "grain": ` + "{number}}")
   "[{readings.join(",")}]"
+}
+
+// The reading that records this axis for a grain.
+pub fn reading_at(number: GrainNumber, recorded: Axis) -> Reading {
+  turn = (90 - recorded.bearing).floor_mod(360)
+  if recorded.lean <= max_tilt {
+    Reading { grain: number, turn, tilt: -recorded.lean, stance: :upright }
+  } else {
+    Reading { grain: number, turn, tilt: 90 - recorded.lean, stance: :flat }
+  }
+}
+
+// Opens the bench on a core's first slice, with these readings in its notebook.
+pub fn open_with(core: Core, readings: List<Reading>) -> BrowserTab {
+  tab = open_lab()
+  choose_core(tab, core)
+  tab.store(:unsent, "notebooks", `{"notebooks": {"` + "{core.name}/1\": {json.encode(readings)}}}")
+  tab
 }

@@ -1,15 +1,20 @@
 // The debrief's card that sets each reading beside the truth.
 import ../rules/marking { Mark, Verdict }
 import ../rules/net
+import ../rules/numbering
 import ./drawing
 import ./findings
 import ./plot { Plot }
 
 pub view Mistakes(marks: List<Mark>) {
+  live numbered = numbering.numbered(marks)
+
   <section class="panel mistakes">
     <h2>{findings.mistakes_title(marks)}</h2>
     <Plot label="Your readings, each joined to its true axis">
-      for mark in marks key mark.grain.number { <Comparison mark={mark}/> }
+      for mark in marks key mark.grain.number {
+        <Comparison mark={mark} is_numbered={@numbered.has(mark.grain.number)}/>
+      }
     </Plot>
     <ul class="legend">
       <li><span class="key"></span>"Your reading"</li>
@@ -28,7 +33,7 @@ pub view Mistakes(marks: List<Mark>) {
   </section>
 }
 
-view Comparison(mark: Mark) {
+view Comparison(mark: Mark, is_numbered: Bool) {
   live route = net.route(mark.reading.axis(), mark.grain.axis)
 
   <g class="comparison {mark.verdict.name}" data-mark={mark.grain.number}>
@@ -36,7 +41,7 @@ view Comparison(mark: Mark) {
     <circle class="truth" r="4.4" transform={plot.placement(mark.grain.axis)}/>
     <g class="answer" transform={plot.placement(mark.reading.axis())}>
       <circle r="2.6"/>
-      if mark.verdict != :on_target { <text y="-6">"{mark.grain.number}"</text> }
+      if is_numbered { <text y="-6">"{mark.grain.number}"</text> }
     </g>
   </g>
 }
