@@ -1,0 +1,44 @@
+// A fabric's three strengths, as they're shown.
+
+// Rounding is done in whole trillionths, so that it's exact.
+const whole = 1_000_000_000_000
+const hundredth = whole / 100
+const millionth = whole / 1_000_000
+
+type Trillionths = Int where 0 <= it <= whole
+
+// In hundredths.
+pub type Strengths { pub readonly first: Int, pub readonly second: Int, pub readonly third: Int }
+  claim @first >= @second >= @third >= 0
+  claim @first + @second + @third == 100
+
+// These are a tensor's eigenvalues, largest first.
+pub fn Strengths.new(first: F64, second: F64, third: F64) -> Strengths {
+  share_out(trillionths(first), trillionths(second), trillionths(third))
+}
+
+fn trillionths(strength: F64) -> Trillionths {
+  (strength * F64(whole)).round().to_int(0, whole) else panic("a strength isn't from 0 to 1")
+}
+
+// Rounds each down, and gives the hundredths that are left over to the largest remainders.
+fn share_out(first: Trillionths, second: Trillionths, third: Trillionths) -> Strengths {
+  require first >= second >= third, (first + second + third - whole).abs() <= 2
+
+  left_over = 100 - first / hundredth - second / hundredth - third / hundredth
+  var shown = [first / hundredth, second / hundredth, third / hundredth]
+  var remainders = [first % hundredth, second % hundredth, third % hundredth]
+  for _ in 0..left_over {
+    place = largest(remainders[0], remainders[1], remainders[2])
+    shown[place] += 1
+    remainders[place] -= hundredth
+  }
+
+  Strengths { first: shown[0], second: shown[1], third: shown[2] }
+}
+
+// Which of three remainders is the largest. A tie, to within a millionth, goes to the earlier.
+fn largest(first: Int, second: Int, third: Int) -> Size {
+  if first + millionth >= max(second, third) { return 0 }
+  if second + millionth >= third { 1 } else { 2 }
+}
