@@ -1,6 +1,7 @@
 // The slice that's on the stage and its notebook, which the browser keeps between visits.
 import storage
 import ./rules/core { Core }
+import ./rules/fabric
 import ./rules/notebook
 import ./rules/reading { Reading }
 import ./rules/shelf { Label, Shelf }
@@ -22,6 +23,7 @@ live saved =
 
 pub live readings = @saved.value.readings(@label.value)
 pub live entries = notebook.summarize(@readings)
+pub live own_fabric = fabric.of_readings(@slice, @readings, :by_count)
 
 // These two take the same texts whole or not at all, which shows whether `saved` left anything out.
 live whole = storage.slot("notebooks", Shelf(), area: :unsent)

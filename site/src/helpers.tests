@@ -4,7 +4,7 @@ import test_tabs { BrowserTab, css, open_tab, wait }
 import ./rules/axis { Axis }
 import ./rules/core { Core }
 import ./rules/reading { Reading, max_tilt }
-import ./rules/slice { GrainNumber }
+import ./rules/slice { GrainNumber, Slice }
 
 // The stage glides for the same time at any frame rate, and a low one makes the tests quick.
 pub fn open_lab() -> BrowserTab {
@@ -94,6 +94,24 @@ pub fn reading_at(number: GrainNumber, recorded: Axis) -> Reading {
   } else {
     Reading { grain: number, turn, tilt: 90 - recorded.lean, stance: :flat }
   }
+}
+
+// Readings of grains 1, 2, 3 and so on, which record these axes.
+pub fn recorded_at(axes: [Axis]) -> List<Reading> {
+  List.filled_by(axes.size, i => reading_at(i + 1, axes[i]))
+}
+
+pub fn first_grains(count: Size) -> List<Int> { List.filled_by(count, i => i + 1) }
+
+// Readings of these grains' true axes, in a core's first slice.
+pub fn exactly(core: Core, grains: [Int]) -> List<Reading> {
+  slice = Slice(core, 1)
+  grains.map(number => reading_at(number, slice.grain(number).axis))
+}
+
+// The flowing ice's first four grains, each measured a quarter turn out.
+pub fn quarter_turns_out() -> List<Reading> {
+  recorded_at([Axis(134, 59), Axis(134, 72), Axis(328, 26), Axis(269, 6)])
 }
 
 // Opens the bench on a core's first slice, with these readings in its notebook.

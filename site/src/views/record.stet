@@ -7,6 +7,7 @@ import ../rules/bench { Answer }
 import ../rules/reading { Stance }
 import ../screens
 import ./clicks { is_single }
+import ./fabric_summary { FabricSummary }
 import ./plot { Plot }
 
 // Enough grains for a pattern, or a preference, to begin to show.
@@ -49,12 +50,13 @@ pub view Record() {
     <p class="muted">
       "Each dot is one axis, seen from above: upright in the middle, and lying flat at the rim."
     </p>
+    <FabricSummary/>
     <label class="goal">
       <span>
         if @count < goal {
           "Aim for {goal} grains: {goal - @count} to go"
         } else {
-          "That's enough to show a pattern"
+          "That's enough for a debrief"
         }
       </span>
       <progress max={goal} value={min(@count, goal)}></progress>

@@ -1,0 +1,89 @@
+// The student's own fabric, as the bench shows it.
+import test_tabs { BrowserTab, css }
+import ./helpers {
+  choose_core, exactly, first_grains, measure, open_with, quarter_turns_out, recorded_at, text_of,
+}
+import ./rules/axis { Axis }
+import ./rules/core { Core }
+
+with test_tabs
+
+const too_few = "It takes 5 grains to work out the fabric."
+const unclear = "No clear pattern | The axes may point every way, or you may need more grains."
+const deep_dozen = "Strengths 0.81, 0.11, 0.08 | Cluster | Main axis: bearing 229°, lean 9°"
+const flowing_dozen = "Strengths 0.54, 0.44, 0.02 | Girdle | Pole: bearing 307°, lean 89°"
+
+const three_ways: List<Axis> = [
+  Axis(0, 0), Axis(0, 0), Axis(0, 90), Axis(0, 90), Axis(90, 90), Axis(90, 90),
+]
+
+fn shown(tab: BrowserTab) -> Text { text_of(tab, ".fabric-summary p") }
+
+test "the fabric follows recording, Undo, a change of slice and Start over" {
+  tab = open_with(:deep, recorded_at(List.filled(4, Axis(90, 90))))
+  flat = "Strengths 1.00, 0.00, 0.00 | Cluster | Main axis: bearing 90°, lean 90°"
+  expect shown(tab) == too_few
+  measure(tab, 5, 0, 0, "It shines")
+  expect shown(tab) == flat
+  measure(tab, 5, 0, 0, "It's black")
+  expect shown(tab) == "Strengths 0.80, 0.20, 0.00 | Cluster | Main axis: bearing 90°, lean 90°"
+  tab.click("Undo last reading")
+  expect shown(tab) == flat
+  choose_core(tab, :young)
+  expect shown(tab) == too_few
+  choose_core(tab, :deep)
+  expect shown(tab) == flat
+  for label in ["Start over", "Erase"] { tab.click(label) }
+  expect shown(tab) == too_few
+}
+
+test "four grains of deep ice are too few" {
+  expect shown(open_with(:deep, exactly(:deep, first_grains(4)))) == too_few
+}
+
+test "a dozen grains of deep ice are a cluster, and enough for a debrief" {
+  tab = open_with(:deep, exactly(:deep, first_grains(12)))
+  expect shown(tab) == deep_dozen
+  expect tab.is_visible("That's enough for a debrief")
+}
+
+test "four quarter-turn mistakes blur a girdle, and four Undos bring it back" {
+  tab = open_with(:flowing, exactly(:flowing, first_grains(12)) + quarter_turns_out())
+  expect shown(tab) == "Strengths 0.51, 0.34, 0.15 | {unclear}"
+  for _ in 0..4 { tab.click("Undo last reading") }
+  expect shown(tab) == flowing_dozen
+}
+
+test "dots on opposite sides are one line, on any slice, in any order and from either end" {
+  readings = recorded_at([Axis(90, 80), Axis(270, 80), Axis(90, 85), Axis(270, 85), Axis(90, 90)])
+  tab = open_with(each(Core.young, Core.deep), each(readings, readings.reversed()))
+  one_line = "Strengths 0.98, 0.02, 0.00 | Cluster | Main axis: bearing 90°, lean 90°"
+  expect shown(tab) == one_line
+  measure(tab, 1, 180, -10, "It shines")
+  expect tab.is_visible("Grain 1 is on the plot, at bearing 90°, lean 80°.")
+  expect shown(tab) == one_line
+}
+
+test "axes that point three ways equally have no clear pattern" {
+  tab = open_with(:young, recorded_at(three_ways))
+  expect shown(tab) == "Strengths 0.34, 0.33, 0.33 | {unclear}"
+}
+
+test "six upright axes are a perfect cluster" {
+  expect shown(open_with(:young, recorded_at(List.filled(6, Axis(0, 0)))))
+    == "Strengths 1.00, 0.00, 0.00 | Cluster | Main axis: bearing 0°, lean 0°"
+}
+
+test "Undo stays in its place while the fabric changes above it" {
+  tab = open_with(:young, recorded_at([Axis(0, 90), Axis(90, 90)] + List.filled(6, Axis(300, 10))))
+  tab.resize(each(320, 1280), 1000)
+  var places = Set<Text>(), results = Set<Text>()
+  for _ in 0..5 {
+    below_plot = tab.bounding_box("Undo last reading").y - tab.bounding_box(css(".plot")).y
+    _ = places.add(below_plot.to_fixed(0))
+    _ = results.add(text_of(tab, ".fabric-summary p:nth-child(2)"))
+    tab.click("Undo last reading")
+  }
+
+  expect places.size == 1 and results == Set.of<Text>(["Cluster", "No clear pattern", ""])
+}

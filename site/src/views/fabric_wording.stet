@@ -1,0 +1,29 @@
+// How a fabric is put into words, on the bench and in the debrief.
+import ../rules/fabric { Pattern }
+import ../rules/strengths { Strengths }
+import ./wording
+
+pub const too_few: Text = "It takes {fabric.fewest_grains} grains to work out the fabric."
+pub const why_unclear: Text = "The axes may point every way, or you may need more grains."
+
+fn decimal(hundredths: Int) -> Text { "{hundredths / 100}.{(hundredths % 100).zero_pad(2)}" }
+
+pub fn figures(shown: Strengths) -> Text {
+  "{decimal(shown.first)}, {decimal(shown.second)}, {decimal(shown.third)}"
+}
+
+pub fn name(pattern: Pattern) -> Str {
+  match pattern {
+    :unclear => "No clear pattern"
+    :cluster(_) => "Cluster"
+    :girdle(_) => "Girdle"
+  }
+}
+
+pub fn direction(pattern: Pattern) -> Text? {
+  match pattern {
+    :unclear => none
+    :cluster(main_axis) => "Main axis: {wording.direction(main_axis)}"
+    :girdle(pole) => "Pole: {wording.direction(pole)}"
+  }
+}
