@@ -15,6 +15,7 @@
   --faint: #93a9bc;
   --ice: #7fdcf7;
   --amber: #ffc266;
+  --fabric: #f08cff;
 }
 
 .lab {

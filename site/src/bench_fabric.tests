@@ -1,7 +1,8 @@
 // The student's own fabric, as the bench shows it.
 import test_tabs { BrowserTab, css }
 import ./helpers {
-  choose_core, exactly, first_grains, measure, open_with, quarter_turns_out, recorded_at, text_of,
+  answer, choose_core, exactly, first_grains, measure, open_with, place_of, quarter_turns_out,
+  recorded_at, start_tilt_test, text_of,
 }
 import ./rules/axis { Axis }
 import ./rules/core { Core }
@@ -86,4 +87,36 @@ test "Undo stays in its place while the fabric changes above it" {
   }
 
   expect places.size == 1 and results == Set.of<Text>(["Cluster", "No clear pattern", ""])
+}
+
+test "a cluster's main axis is marked on the plot" {
+  tab = open_with(:deep, exactly(:deep, first_grains(12)))
+
+  // A lean of 9° is 11.1 from the middle.
+  expect place_of(tab, ".main-axis") == "translate(-8.4 7.3)"
+  expect tab.count(css(".fabric-marks *")) == 1 and tab.count(css(".recorded")) == 12
+}
+
+test "a girdle has its pole and arc on the plot, and no clear pattern has neither" {
+  tab = open_with(:flowing, exactly(:flowing, first_grains(12)) + quarter_turns_out())
+  expect tab.count(css(".fabric-marks *")) == 0
+  for _ in 0..4 { tab.click("Undo last reading") }
+  expect tab.count(css(".fabric-marks *")) == 2
+  expect place_of(tab, ".pole") == "translate(-79.2 -59.7)"
+
+  // It meets the rim at bearings of 37° and 217°, and leans by 1° toward 127° on the way.
+  arc = tab.attribute(css(".arc"), "d") else ""
+  expect arc.starts_with("M60.2 -79.9L")
+    and arc.contains("L1.0 0.7L")
+    and arc.ends_with("L-60.2 79.9")
+}
+
+test "a mark doesn't block a click on the candidate that shares its place" {
+  (stance, direction) = each(("upright", "bearing 0°, lean 0°"), ("flat", "bearing 90°, lean 90°"))
+  tab = open_with(:young, recorded_at(List.filled(5, Axis(0, 0)) + List.filled(5, Axis(0, 90))))
+  start_tilt_test(tab, 47, 0)
+  for label in ["It stays dark", "It's dark"] { answer(tab, label) }
+  expect place_of(tab, ".pole") == place_of(tab, ".candidate.flat")
+  tab.click(css(".candidate.{stance}"))
+  expect tab.is_visible("Grain 47 is on the plot, at {direction}.")
 }

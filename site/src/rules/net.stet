@@ -23,6 +23,15 @@ pub fn route(from: Axis, to: Axis) -> List<List<Vector>> {
   if height < 1e-9 { [arc(start, -goal)] } else { [arc(start, crossing), arc(-crossing, goal)] }
 }
 
+// The line of all the axes that are at right angles to a pole. It runs from rim to rim, or right
+// round the rim if the pole is upright.
+pub fn girdle(pole: Axis) -> List<Vector> {
+  side = vector.toward(F64(pole.bearing + 90), 90.0)
+  top = vector.toward(F64(pole.bearing + 180), F64(90 - pole.lean))
+  half = arc(side, top) + arc(top, -side)
+  if pole.lean == 0 { half + half.map(step => -step) } else { half }
+}
+
 fn arc(from: Vector, to: Vector) -> List<Vector> {
   List.filled_by(arc_steps + 1, i => flatten(unit(from + (to - from) * (F64(i) / F64(arc_steps)))))
 }

@@ -42,3 +42,21 @@ test "a route ends at its other axis" (bearings: (Bearing, Bearing), leans: (Lea
   goal = point(to)
   expect is_at(end, goal.x, goal.y) or (to.lean == 90 and is_at(end, -goal.x, -goal.y))
 }
+
+test "a girdle's line is at right angles to its pole, and runs from rim to rim" {
+  for lean in 0..=90 {
+    for bearing in 0..360 by 11 {
+      pole = Axis(bearing, lean)
+      line = girdle(pole)
+      for step in line {
+        over = 2.0 * (step.length() / 2.0.sqrt()).asin().to_degrees()
+        expect vector.toward(step.bearing(), over).dot(pole.upper_end()).abs() < 1e-9
+        expect step.length() < 1.000001
+      }
+
+      end = if lean == 0 { line[0] } else { -line[0] }
+      expect end.length().is_near(1.0, 1e-9) and is_at(line[line.size - 1], end.x, end.y)
+      for i in 1..line.size { expect (line[i] - line[i - 1]).length() < 0.05 }
+    }
+  }
+}

@@ -11,7 +11,9 @@ pub view FabricSummary() {
       if archive.own_fabric is some(found) {
         <p>"Strengths " <strong>{fabric_wording.figures(found.strengths)}</strong></p>
         <p><strong>{fabric_wording.name(found.pattern)}</strong></p>
-        <p>{fabric_wording.direction(found.pattern) else fabric_wording.why_unclear}</p>
+        <p class.cluster={found.pattern is :cluster(_)} class.girdle={found.pattern is :girdle(_)}>
+          {fabric_wording.direction(found.pattern) else fabric_wording.why_unclear}
+        </p>
       } else {
         <p>{fabric_wording.too_few}</p>
       }

@@ -7,6 +7,7 @@ import ../rules/bench { Answer }
 import ../rules/reading { Stance }
 import ../screens
 import ./clicks { is_single }
+import ./fabric_marks { FabricMarks }
 import ./fabric_summary { FabricSummary }
 import ./plot { Plot }
 
@@ -45,6 +46,7 @@ pub view Record() {
           transform={plot.placement(entry.reading.axis())}
         />
       }
+      if archive.own_fabric is some(found) { <FabricMarks pattern={found.pattern}/> }
       <Choices/>
     </Plot>
     <p class="muted">
