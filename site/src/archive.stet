@@ -1,7 +1,7 @@
-// The slice that's on the stage and its notebook, which the browser keeps between visits.
+// What the browser keeps between visits: the slice on the stage, its notebook and the weighting.
 import storage
 import ./rules/core { Core }
-import ./rules/fabric
+import ./rules/fabric { Weighting }
 import ./rules/notebook
 import ./rules/reading { Reading }
 import ./rules/shelf { Label, Shelf }
@@ -23,7 +23,10 @@ live saved =
 
 pub live readings = @saved.value.readings(@label.value)
 pub live entries = notebook.summarize(@readings)
-pub live own_fabric = fabric.of_readings(@slice, @readings, :by_count)
+
+live saved_weighting = storage.slot("weighting", Weighting.by_count, area: :unsent)
+pub live weighting = @saved_weighting.value
+pub live own_fabric = fabric.of_readings(@slice, @readings, @weighting)
 
 // These two take the same texts whole or not at all, which shows whether `saved` left anything out.
 live whole = storage.slot("notebooks", Shelf(), area: :unsent)
@@ -33,6 +36,8 @@ pub live is_damaged =
   @whole.is_unreadable or (@whole.found is none and @earlier_whole.is_unreadable)
 
 pub fn choose(core: Core, number: SliceNumber) { @label.set(Label { core, number }) }
+
+pub fn weight(by: Weighting) { @saved_weighting.set(by) }
 
 pub fn record(reading: Reading) {
   chosen = @label.value

@@ -1,8 +1,8 @@
 // The student's own fabric, as the bench shows it.
 import test_tabs { BrowserTab, css }
 import ./helpers {
-  answer, choose_core, exactly, first_grains, measure, open_with, place_of, quarter_turns_out,
-  recorded_at, start_tilt_test, text_of,
+  answer, choose_core, exactly, first_grains, measure, open_lab, open_with, place_of,
+  quarter_turns_out, recorded_at, start_tilt_test, text_of,
 }
 import ./rules/axis { Axis }
 import ./rules/core { Core }
@@ -68,6 +68,8 @@ test "dots on opposite sides are one line, on any slice, in any order and from e
 test "axes that point three ways equally have no clear pattern" {
   tab = open_with(:young, recorded_at(three_ways))
   expect shown(tab) == "Strengths 0.34, 0.33, 0.33 | {unclear}"
+  tab.click("By area")
+  expect shown(tab) == "Strengths 0.42, 0.38, 0.20 | {unclear}"
 }
 
 test "six upright axes are a perfect cluster" {
@@ -119,4 +121,27 @@ test "a mark doesn't block a click on the candidate that shares its place" {
   expect place_of(tab, ".pole") == place_of(tab, ".candidate.flat")
   tab.click(css(".candidate.{stance}"))
   expect tab.is_visible("Grain 47 is on the plot, at {direction}.")
+}
+
+fn weighting(tab: BrowserTab) -> Text { text_of(tab, "[aria-pressed=true]") }
+
+test "weighting by area outlasts a reload and a change of slice, and leaves the notebooks alone" {
+  tab = open_with(:deep, exactly(:deep, first_grains(12)))
+  notebooks = tab.stored(:unsent, "notebooks")
+  by_area = "Strengths 0.76, 0.15, 0.09 | Cluster | Main axis: bearing 185°, lean 13°"
+  expect weighting(tab) == "By count"
+  tab.click("By area")
+  expect shown(tab) == by_area and place_of(tab, ".main-axis") == "translate(-1.4 15.9)"
+  tab.reload()
+  expect shown(tab) == by_area and weighting(tab) == "By area"
+  choose_core(tab, :young)
+  expect weighting(tab) == "By area" and tab.stored(:unsent, "notebooks") == notebooks
+}
+
+test "two tabs share the weighting" {
+  (tab, other) = (open_with(:deep, exactly(:deep, first_grains(12))), open_lab())
+  tab.click("By area")
+  expect weighting(other) == "By area"
+  other.click("By count")
+  expect weighting(tab) == "By count" and shown(tab) == deep_dozen
 }

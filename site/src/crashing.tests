@@ -31,3 +31,10 @@ test "whatever a student does, nothing is saved where a crash could lose it" {
     expect tab.stored_keys(area).is_empty()
   }
 }
+
+test "a crash doesn't lose the weighting" {
+  tab = open_lab()
+  tab.click("By area")
+  crash(tab)
+  expect text_of(tab, "[aria-pressed=true]") == "By area"
+}

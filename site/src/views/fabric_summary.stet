@@ -1,11 +1,13 @@
 // The bench's report of the student's own fabric.
 import ../archive
 import ./fabric_wording
+import ./weighting { WeightingSwitch }
 
 pub view FabricSummary() {
   <section class="fabric-summary" aria-label="Your fabric">
     <header>
       <h3>"Your fabric"</h3>
+      <WeightingSwitch/>
     </header>
     <div class="result" aria-live="polite">
       if archive.own_fabric is some(found) {
