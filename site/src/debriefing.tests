@@ -211,7 +211,7 @@ test "the map's key names each color that's on the map, and no other" {
 
 test "the table and the download have one row for each grain" {
   tab = debrief_of(mixed_work)
-  expect text_of(tab, "tbody td:first-child") == "19 | 1 | 25 | 27 | 47"
+  expect text_of(tab, ".grains td:first-child") == "19 | 1 | 25 | 27 | 47"
   expect text_of(tab, "tbody tr:has([aria-label$=' 47']) td")
     == "47 | On target | 22.4 mm | 57°, 61° | 57°, 59° | 2° | 2 | Measure again"
 

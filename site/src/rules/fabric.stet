@@ -16,7 +16,7 @@ pub table Weighting | label: Str {
 
 pub Weighting is Json
 
-fn Weighting.weigh(self, axis: Axis, area: F64) -> Weighted {
+pub fn Weighting.weigh(self, axis: Axis, area: F64) -> Weighted {
   Weighted { axis, weight: if self == :by_area { area } else { 1.0 } }
 }
 
@@ -30,7 +30,7 @@ pub fn of_readings(slice: Slice, readings: [Reading], weighting: Weighting) -> F
   if axes.size < fewest_grains { none } else { of_axes(axes) }
 }
 
-fn recorded_axes(slice: Slice, readings: [Reading], weighting: Weighting) -> List<Weighted> {
+pub fn recorded_axes(slice: Slice, readings: [Reading], weighting: Weighting) -> List<Weighted> {
   notebook.summarize(readings)
     .map(entry => weighting.weigh(entry.reading.axis(), slice.grain(entry.reading.grain).area))
 }

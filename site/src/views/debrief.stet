@@ -5,6 +5,7 @@ import ../screens
 import ../rules/sampling
 import ./choice { Choice }
 import ./fabric { Fabric }
+import ./fabric_table { FabricTable }
 import ./findings
 import ./grain_table { GrainTable }
 import ./mistakes { Mistakes }
@@ -19,6 +20,7 @@ pub view Debrief() {
         <p>"Measure some grains first. This is where you'll see their true axes."</p>
         <button class="primary" on.click={screens.open(:bench)}>"Go to the bench"</button>
       </div>
+      <FabricTable/>
     } else {
       <Results marks={@marks}/>
     }
@@ -37,5 +39,6 @@ view Results(marks: List<Mark>) {
     <Choice marks={marks} sample={@sample}/>
     <Fabric marks={marks} sample={@sample}/>
   </div>
+  <FabricTable/>
   <GrainTable marks={marks}/>
 }

@@ -1,4 +1,5 @@
 // How a fabric is put into words, on the bench and in the debrief.
+import ../rules/comparison { Comparison }
 import ../rules/fabric { Pattern }
 import ../rules/strengths { Strengths }
 import ./wording
@@ -25,5 +26,15 @@ pub fn direction(pattern: Pattern) -> Text? {
     :unclear => none
     :cluster(main_axis) => "Main axis: {wording.direction(main_axis)}"
     :girdle(pole) => "Pole: {wording.direction(pole)}"
+  }
+}
+
+pub fn movement(compared: Comparison) -> Text {
+  (measuring, choice) = (decimal(compared.by_measuring), decimal(compared.by_choice))
+  moved = "Your measuring moved the result by {measuring}, and your choice of grains by {choice}."
+  match compared.remedy() {
+    none => moved
+    some(:more_care) => "{moved} Measuring more carefully would help most."
+    some(:more_grains) => "{moved} More grains, picked at random, would help most."
   }
 }
