@@ -81,6 +81,16 @@ test "the guide's grain is dark, lit, dark and lit, as its four lessons say" {
   expect is_black == [true, false, true, false]
 }
 
+test "the guide has a picture of each pattern, with the marks that its words name" {
+  tab = open_lab()
+  tab.click(role(:tab, "How it works"))
+  expect text_of(tab, ".fabric-guide h3")
+    == "Three strengths | By count or by area | Cluster | Girdle | No clear pattern"
+  expect tab.count(css(".example .plot")) == 3 and tab.count(css(".fabric-marks *")) == 3
+  expect text_of(tab, ".example:has(.main-axis) p").ends_with("main axis, marked by a diamond.")
+  expect text_of(tab, ".example:has(.pole) p").ends_with("pole, marked by a cross.")
+}
+
 test "every screen fits a phone, where the stage stays in sight of the coach's buttons" {
   tab = open_lab()
   tab.resize(360, 740)

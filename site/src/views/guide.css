@@ -13,7 +13,6 @@ ol, .notes {
 }
 
 .notes { grid-template-columns: repeat(auto-fit, minmax(min(100%, max(20rem, 40%)), 1fr)) }
-.keys { grid-column: 1 / -1 }
 .keys :global(dl) { display: block; columns: 17rem; column-gap: 2.5rem }
 .keys :global(dl > *) { break-inside: avoid }
 li { margin: 0; counter-increment: step }

@@ -4,6 +4,7 @@ import ../keys
 import ../rules/axis { Axis }
 import ../rules/core
 import ../rules/pose { Pose }
+import ./fabric_guide { FabricGuide }
 import ./model { Model }
 
 const example = Axis(0, 58)
@@ -30,13 +31,12 @@ pub view Guide() {
         "Light that runs along the axis is never twisted, so an upright axis stays black when the filters swing. A flat one, like this, shines."
       </Lesson>
     </ol>
-    <div class="notes">
-      <Notes/>
-      <section class="panel keys">
-        <h3>"Keys for the bench"</h3>
-        <shortcuts.Sheet commands={keys.commands}/>
-      </section>
-    </div>
+    <div class="notes"><Notes/></div>
+    <FabricGuide/>
+    <section class="panel keys">
+      <h3>"Keys for the bench"</h3>
+      <shortcuts.Sheet commands={keys.commands}/>
+    </section>
   </article>
 }
 
