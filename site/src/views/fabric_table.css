@@ -16,6 +16,5 @@ p { color: #c5d5e2 }
 .fabric-table :global(table) { table-layout: auto; min-width: 0 }
 .fabric-table :global(td) { white-space: normal; font-variant-numeric: tabular-nums }
 
-/* Where the rows are cards, two columns keep the three strengths on one line. */
-.fabric-table :global(tbody tr) { grid-template-columns: 1fr 1fr }
-.fabric-table :global(td:last-child) { grid-column: 1 / -1 }
+/* Where the rows are cards, this keeps the three strengths on one line. */
+.fabric-table :global(td) { min-width: 7.5rem }
