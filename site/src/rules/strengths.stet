@@ -25,10 +25,39 @@ fn trillionths(strength: F64) -> Trillionths {
 fn share_out(first: Trillionths, second: Trillionths, third: Trillionths) -> Strengths {
   require first >= second >= third, (first + second + third - whole).abs() <= 2
 
+  spec exact = [first, second, third]
+  spec gained = [
+    result.first - first / 10_000_000_000,
+    result.second - second / 10_000_000_000,
+    result.third - third / 10_000_000_000,
+  ]
+  claim every i in 0..3 { gained[i] == 0 or gained[i] == 1 }
+
+  // None is passed over for one whose remainder is more than a millionth smaller, nor for a later
+  // one whose remainder is no larger.
+  claim every up in 0..3 {
+    every down in 0..3 {
+      lead = exact[up] % 10_000_000_000 - exact[down] % 10_000_000_000
+      if gained[up] > gained[down] { lead >= -1_000_000 and (up < down or lead > 0) }
+    }
+  }
+
   left_over = 100 - first / hundredth - second / hundredth - third / hundredth
   var shown = [first / hundredth, second / hundredth, third / hundredth]
   var remainders = [first % hundredth, second % hundredth, third % hundredth]
-  for _ in 0..left_over {
+  for given in 0..left_over {
+    invariant shown[0] + shown[1] + shown[2] == 100 - left_over + given
+    invariant every i in 0..3 {
+      remainders[i] == exact[i] - shown[i] * hundredth and -hundredth <= remainders[i] < hundredth
+    }
+
+    invariant every up in 0..3 {
+      every down in 0..3 {
+        lead = remainders[up] + hundredth - remainders[down]
+        if remainders[up] < 0 <= remainders[down] { lead >= -millionth and (up < down or lead > 0) }
+      }
+    }
+
     place = largest(remainders[0], remainders[1], remainders[2])
     shown[place] += 1
     remainders[place] -= hundredth
