@@ -36,6 +36,36 @@ pub fn summarize(readings: [Reading]) -> List<Entry> {
   entries
 }
 
+spec fn is_in_order(entries: [Entry]) -> Bool {
+  every later in 0..entries.size {
+    every earlier in 0..later {
+      entries[earlier].reading.grain < entries[later].reading.grain
+    }
+  }
+}
+
+spec fn covers(entries: [Entry], others: [Entry]) -> Bool {
+  every other in others {
+    any entry in entries { entry.reading.grain == other.reading.grain }
+  }
+}
+
+// Two summaries of the same grains have each grain in the same place.
+pub proof fn same_grains_line_up(entries: [Entry], others: [Entry]) {
+  require is_in_order(entries),
+    is_in_order(others),
+    covers(entries, others),
+    covers(others, entries)
+
+  claim entries.size == others.size
+  claim every i in 0..entries.size { entries[i].reading.grain == others[i].reading.grain }
+
+  if entries.size > 0 and others.size > 0 {
+    prove entries[entries.size - 1].reading.grain == others[others.size - 1].reading.grain
+    same_grains_line_up(entries[..entries.size - 1], others[..others.size - 1])
+  }
+}
+
 // The grains that a fair pick chooses among.
 pub fn unmeasured(readings: [Reading]) -> List<GrainNumber> {
   var grains = List<GrainNumber>()
