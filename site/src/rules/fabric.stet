@@ -60,7 +60,6 @@ pub proof fn only_latest_axes_and_areas_count(
   }
 
   notebook.same_grains_line_up(entries, other_entries)
-  prove every i in 0..entries.size { entries[i].reading.axis() == other_entries[i].reading.axis() }
   prove identical(
     recorded_axes(slice, readings, weighting),
     recorded_axes(other_slice, others, weighting),

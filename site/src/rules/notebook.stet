@@ -61,7 +61,6 @@ pub proof fn same_grains_line_up(entries: [Entry], others: [Entry]) {
   claim every i in 0..entries.size { entries[i].reading.grain == others[i].reading.grain }
 
   if entries.size > 0 and others.size > 0 {
-    prove entries[entries.size - 1].reading.grain == others[others.size - 1].reading.grain
     same_grains_line_up(entries[..entries.size - 1], others[..others.size - 1])
   }
 }

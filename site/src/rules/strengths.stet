@@ -51,13 +51,6 @@ fn share_out(first: Trillionths, second: Trillionths, third: Trillionths) -> Str
       remainders[i] == exact[i] - shown[i] * hundredth and -hundredth <= remainders[i] < hundredth
     }
 
-    invariant every up in 0..3 {
-      every down in 0..3 {
-        lead = remainders[up] + hundredth - remainders[down]
-        if remainders[up] < 0 <= remainders[down] { lead >= -millionth and (up < down or lead > 0) }
-      }
-    }
-
     place = largest(remainders[0], remainders[1], remainders[2])
     shown[place] += 1
     remainders[place] -= hundredth
