@@ -24,7 +24,7 @@ That rule is for axes that lean by 5° to 85°. One that's more nearly upright r
 
 **Show me** does the moving for any step. If the tutor advises "It stays dark" while the meter reads above "Dark", it says why: step 1 was left above 0, or else the axis is so nearly upright that either line will do. While its advice shows in step 2, the line about a faint glow is hidden.
 
-After a dozen grains, open the **Debrief**, which reveals the true axes, names your mistakes, and says whether you favored large grains. **How it works** explains the optics and lists the keys.
+After a dozen grains, open the **Debrief**, which reveals the true axes, names your mistakes, and says whether you favored large grains. **How it works** explains the optics and the fabric, and lists the keys.
 
 There are three cores, each with 999 slices. The same core and number give everyone the same slice, so a class can share one. The browser keeps a notebook for each.
 
@@ -35,7 +35,7 @@ From five grains on, the bench works out the ice's fabric from your plot.
 - **The strengths** are the eigenvalues of the axes' orientation tensor, largest first. Each is rounded down to hundredths, and those left over go to the largest remainders, one each. A tie, to within a millionth, goes to the earlier.
 - **The weighting** is "By count" or "By area". The switch is on the bench and in the debrief, holds for every slice, and is remembered. It changes nothing but the fabric.
 - **The pattern** goes by the strengths as shown, a, b and c. Unless n × (a² + b² + c² − 1/3) is above 1.5, there's "No clear pattern". Otherwise it's a "Cluster" if a − b is at least 2 × (b − c), and else a "Girdle". By count, n is the number of grains. By area, it's their total area squared, over the sum of their squared areas.
-- **The direction** is a cluster's main axis, the first eigenvector, or a girdle's pole, the third. The plot marks it, and draws a girdle's arc.
+- **The direction** is a cluster's main axis, the first eigenvector, or a girdle's pole, the third. The plot marks a main axis with a diamond. It marks a pole with a cross, and draws the arc at right angles to it.
 
 The debrief gives the same for your readings, your grains' true axes and the whole slice. It says how far your measuring and your choice of grains each moved the tensor, and which to improve.
 
@@ -79,15 +79,20 @@ The proofs stop at the edge of rules/, but for those about erasing. That the pag
 - Only tested: the areas, the average leans, the debrief's wording, and the finding about any other choice of grains. That's a rank-sum test. It calls about one fair pick in twenty a preference for large grains, and as many a preference for small ones. Grains from the middle third alone are never called a preference.
 
 **The student's fabric comes from their latest recorded axes, and the grains' areas, alone.** It gives away no true axis, and the order of measuring, repeats and which end was followed make no difference.
+- Proved: two notebooks that have the same latest axis for each grain give the same fabric, on any two slices whose grains have the same areas. By count, the areas needn't match.
+- Only tested: that it's the right fabric. The eigenvalues and eigenvectors are checked against their definition, on 3,000 random sets of axes and on sets with equal strengths. The weighting, the five grains that it takes, the plot's marks and all of the debrief's comparison are tested on worked cases.
 
 **The strengths shown are never negative, never rise from first to third, and add up to exactly 1.00.**
+- Proved: that, of their hundredths. Each is its eigenvalue rounded down, or one hundredth more. None is passed over for one whose remainder is more than a millionth smaller, nor for a later one whose remainder is no larger. A clear pattern is a cluster or a girdle by the rule above.
+- Checked on every call: that the eigenvalues are from 0 to 1, in order, and add up to 1, to within two trillionths.
+- Only tested: that a later remainder has to be more than a millionth larger to win. Whether a pattern is clear, even at exactly 1.5. How the hundredths are printed.
 
 **Each slice keeps its own notebook.**
 - Proved: recording adds just that reading, Undo takes off just the last, and Start over empties the notebook. None of them changes another slice's. Notebooks that haven't been damaged read back as they were saved.
 - Proved of the whole page, by Stet's experimental model of pages: Start over's erasing is only called after a yes to a question. The compiler checks that nothing else calls the rule that erases a notebook. That Undo takes off one reading for a click, or for a double click, is only tested.
 - Only tested: that a saved reading which can't be read costs no other reading, of its own slice or of another, and that the student is told. That an earlier version's notebooks are kept. That nothing is saved where a crash could lose it, though a real crash has only been tried by hand. The browser's storage itself.
 
-The page tests also cover dragging and touch, the keys, saving, two tabs at once and a phone's screen. They check that the debrief's table is whole, with no scrolling sideways, at widths from 320 to 1600 pixels. Its rows become cards where the columns wouldn't fit.
+The page tests also cover dragging and touch, the keys, saving, two tabs at once and a phone's screen. They check that the debrief's table of grains is whole, with no scrolling sideways, at widths from 320 to 1600 pixels, and its table of fabrics from 320 to 1280. Their rows become cards where the columns wouldn't fit.
 
 ## Choices and limits
 
@@ -95,20 +100,23 @@ The page tests also cover dragging and touch, the keys, saving, two tabs at once
 - The finding about size goes by the grains' average rank. A random pick is sometimes called a preference, so the debrief says that it may have been luck.
 - The key to the debrief's map names the colors that its grains have just then, and no others.
 - The debrief's plot of mistakes leaves out a grain's number where it would print over a lower one. A number that isn't printed hides no other.
+- The millionth that makes a tie is 0.000001 of strength, and not of a hundredth. In how far the result moved, an exact half of a hundredth goes up.
+- A girdle's arc is drawn from its pole as shown. If that's upright, the arc is the whole rim.
+- The weighting switch shows even before there are five grains.
 - The debrief can be opened at any time, and a grain can be measured again afterward. After one reading it plots all 90 true axes. It's practice, and not an exam.
 - Tabs share one choice of slice, so choosing a slice in one drops a measurement that's under way in another.
 - Two tabs that save in the same instant may lose a reading, since the browser's storage has no lock. In Chromium that happened in the same millisecond, and never at 5 ms apart.
 - No true axis leans by more than 85°, since the tilt test can hardly light a flatter one.
 - Light isn't bent at the ice's surface, so readings need no correction. The plot is an equal-area net of the upper hemisphere.
 - The slice is cut again from its number on each visit. So a change to how slices are cut would leave saved readings marked against other axes, and tests guard against that. Don't write their lists or checksums again to make them pass.
-- The notebooks and the choice of slice are saved in Stet's `:unsent` area, which outlasts a browser that's killed. Earlier versions saved in `:local`. That's read until the first save and never written, so after a rollback the page shows the notebooks as they were before the upgrade.
+- The notebooks, the choice of slice and the weighting are saved in Stet's `:unsent` area, which outlasts a browser that's killed. Earlier versions saved in `:local`. That's read until the first save and never written, so after a rollback the page shows the notebooks as they were before the upgrade.
 - A saved reading that can't be read, such as one of grain 91, is left out, so any earlier reading of its grain stands. The next save keeps the old text in the browser's storage, as "notebooks.replaced". If the text as a whole can't be read, as when it's cut short, every notebook starts empty and it's kept as "notebooks.unread". Either way, the page says that readings were left out, until the next save.
 
 ## The code
 
 | In site/src | What it has |
 |-|-|
-| rules/ | The axes, optics, slices, steps, notebooks and marking, with all the claims but those about erasing. It has no vars or views |
+| rules/ | The axes, optics, slices, steps, notebooks, marking and fabric, with all the claims but those about erasing. It has no vars or views |
 | rules/golden/ | Each core's first slice, as the tests expect it |
 | archive.stet, lab.stet, screens.stet, keys.stet | The page's state: what's saved, the bench, the open tab and the keys |
 | views/ | The drawings and panels, each with its own style sheet |
