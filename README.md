@@ -7,6 +7,10 @@ A pretend slice of polar ice between crossed polarizing filters. Turn and tilt i
     stet prove
     stet release        # writes the site to site/dist
 
+## An open question
+
+Should the bar for a clear pattern be higher than 1.5? Axes that point every way pass it about one time in ten. By count, 21 of the first 200 young slices are a "Cluster" or a "Girdle" as a whole, while the debrief's other card says that their axes "still point every which way". The page keeps to 1.5, as it was asked to.
+
 ## Using it
 
 Drag the slice round, click a grain, and follow the coach:
