@@ -25,4 +25,6 @@ fn overlaps(mark: Mark, other: Mark) -> Bool {
   gap.x.abs() < (width(mark) + width(other)) / 2.0 and gap.y.abs() < digit_height
 }
 
-fn width(mark: Mark) -> F64 { if mark.grain.number < 10 { digit_width } else { 2.0 * digit_width } }
+fn width(mark: Mark) -> F64 {
+  if mark.grain.number < 10 { digit_width } else { 2.0 * digit_width }
+}

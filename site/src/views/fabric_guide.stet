@@ -7,8 +7,10 @@ import ./fabric_wording
 import ./plot { Plot }
 
 // These are made up, so that the pictures give away no slice's true axes.
-const bunched: List<(Bearing, Lean)> =
-  [(5, 38), (20, 17), (25, 48), (45, 55), (60, 44), (75, 20), (80, 36), (130, 8), (340, 24), (38, 40)]
+const bunched: List<(Bearing, Lean)> = [
+  (5, 38), (20, 17), (25, 48), (45, 55), (60, 44), (75, 20), (80, 36), (130, 8), (340, 24),
+  (38, 40),
+]
 
 const banded: List<(Bearing, Lean)> = [
   (42, 84), (52, 66), (54, 46), (78, 33), (104, 17), (160, 26), (190, 30), (196, 49), (214, 62),
