@@ -9,7 +9,7 @@ A pretend slice of polar ice between crossed polarizing filters. Turn and tilt i
 
 ## An open question
 
-Should the bar for a clear pattern be higher than 1.5? Axes that point every way pass it about one time in ten. By count, 21 of the first 200 young slices are a "Cluster" or a "Girdle" as a whole, while the debrief's other card says that their axes "still point every which way". The page keeps to 1.5, as it was asked to.
+What should a grain's row say when the turn was right, but the tilt took the axis past upright? Grain 27 is truly 194°, 8°, and tilting it the wrong way records 14°, 8°. Taken word for word, that's "Bearing out by 180°, lean by 0°", and a student who left step 1 with the meter at 0 would be told that their turn was out. So where the bearings are within 2° of opposite, the page counts the lean through upright. It says "Bearing out by 0°, lean by 16°", and names step 3. Should it do so for every bearing that's more than 90° out? For now 17°, 8° is "Bearing out by 177°, lean by 0°", which names step 1 either way.
 
 ## Using it
 
@@ -32,6 +32,16 @@ After a dozen grains, open the **Debrief**, which reveals the true axes, names y
 
 There are three cores, each with 999 slices. The same core and number give everyone the same slice, so a class can share one. The browser keeps a notebook for each.
 
+## Which step was out
+
+Under each "Off target" verdict, and no other, the debrief's table splits the error in two, as in "Bearing out by 6°, lean by 9°".
+
+- **The figures** are how far the recorded bearing is from the true one, the short way round, and how far the lean is. If either axis leans by 4° or less, the whole error is given as the lean's, as in "Lean out by 8°".
+- **They go by the nearer end** of the recorded axis, as the error does, since opposite ends are the same answer. So 133°, 88°, against a true 313°, 84°, is "Bearing out by 0°, lean by 8°". For a tilt that goes past upright, see the open question.
+- **The step** is step 1, the turn, if the bearing is out by 3° or more, even if the lean is further out. Otherwise it's step 3, the tilt. The debrief has a sentence for each step that has grains, with step 1 first.
+
+Where both steps were out, only one is named.
+
 ## The fabric
 
 From five grains on, the bench works out the ice's fabric from your plot.
@@ -42,6 +52,8 @@ From five grains on, the bench works out the ice's fabric from your plot.
 - **The direction** is a cluster's main axis, the first eigenvector, or a girdle's pole, the third. The plot marks a main axis with a diamond. It marks a pole with a cross, and draws the arc at right angles to it.
 
 The debrief gives the same for your readings, your grains' true axes and the whole slice. It says how far your measuring and your choice of grains each moved the tensor, and which to improve.
+
+Axes that point every way pass the bar of 1.5 about one time in ten. So when a young slice as a whole shows a cluster or a girdle, the debrief says that it's by chance. The bar stays there because at 2, a third of twelve-grain picks of flowing ice would show no pattern.
 
 ## The rules that it keeps
 
