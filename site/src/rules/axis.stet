@@ -61,6 +61,11 @@ pub fn along(end: Vector) -> Axis {
 // The angle between two axes, to the nearest degree, by whichever of their ends are closer.
 pub fn Axis.angle_to(self, other: Axis) -> Lean { angle_from_line(@upper_end(), other.upper_end()) }
 
+// Whether it's this axis's lower end that comes nearer to the other's upper end, to a whole degree.
+pub fn Axis.is_across_rim_from(self, other: Axis) -> Bool {
+  angle_between(-@upper_end(), other.upper_end()) < angle_between(@upper_end(), other.upper_end())
+}
+
 // The line is given by one of its ends. Both vectors have length 1.
 fn angle_from_line(end: Vector, direction: Vector) -> Lean {
   min(angle_between(end, direction), angle_between(-end, direction)).clamp(0, 90)

@@ -11,7 +11,7 @@ pub const tolerance = 5
 const leeway = 15
 
 // From this lean on, the tilt test tells the two dark directions apart.
-const least_lean_with_direction = 5
+pub const least_lean_with_direction = 5
 
 pub table Verdict | label: Str {
   on_target       | "On target"

@@ -1,0 +1,73 @@
+import ./core { flattest_lean }
+import ./optics
+import ./pose { Pose }
+import ./reading { Reading, Stance, max_tilt }
+
+fn between(recorded: Axis, truth: Axis) -> Miss { split(recorded, truth, recorded.angle_to(truth)) }
+
+fn outcome(recorded: Axis, truth: Axis) -> (Int?, Int, Cause) {
+  found = between(recorded, truth)
+  (found.bearing, found.lean, found.cause())
+}
+
+test "a bearing is put down to the turn from 3° on, the short way round, however far out the lean is" {
+  expect outcome(Axis(53, 55), Axis(51, 47)) == (2, 8, :tilt)
+  expect outcome(Axis(301, 61), Axis(304, 53)) == (3, 8, :turn)
+  expect outcome(Axis(352, 51), Axis(1, 51)) == (9, 0, :turn)
+  expect outcome(Axis(1, 20), Axis(359, 51)) == (2, 31, :tilt)
+  expect outcome(Axis(120, 30), Axis(0, 28)) == (120, 2, :turn)
+}
+
+test "the whole error is the lean's just when either axis leans by 4° or less" {
+  expect outcome(Axis(140, 14), Axis(100, 4)) == (none, 11, :tilt)
+  expect outcome(Axis(100, 4), Axis(140, 14)) == (none, 11, :tilt)
+  expect outcome(Axis(140, 14), Axis(100, 5)) == (40, 9, :turn)
+  expect outcome(Axis(100, 5), Axis(140, 14)) == (40, 9, :turn)
+}
+
+test "an axis that's flat, or past flat, goes by its nearer end" {
+  expect outcome(Axis(313, 90), Axis(313, 84)) == (0, 6, :tilt)
+  expect outcome(Axis(133, 88), Axis(313, 84)) == (0, 8, :tilt)
+  expect outcome(Axis(140, 88), Axis(313, 84)) == (7, 8, :turn)
+}
+
+test "the lean is counted through upright just where the turn was right" {
+  expect outcome(Axis(14, 8), Axis(194, 8)) == (0, 16, :tilt)
+  expect outcome(Axis(16, 8), Axis(194, 8)) == (2, 16, :tilt)
+  expect outcome(Axis(17, 8), Axis(194, 8)) == (177, 0, :turn)
+}
+
+// Going round by the bearing and then over by the lean has to cover the error. Each is rounded.
+test "the two figures account for the error, for every two leans and every gap in bearing" {
+  for true_lean in 5..=flattest_lean {
+    truth = Axis(200, true_lean)
+    for lean in 5..=90 {
+      for bearing in 0..360 {
+        recorded = Axis(bearing, lean)
+        (found, error) = (between(recorded, truth), recorded.angle_to(truth))
+        round = found.bearing else panic("there's no bearing")
+        expect 0 <= found.lean <= error <= found.lean + round
+      }
+    }
+  }
+}
+
+// Here it's the meter that says whether the turn was right, and not the angles that split goes by.
+// At a lean of 5°, the meter still reads 0 with the turn 3° out, which is enough to be named.
+test "a turn that reads 0 in the right direction is only named at 3° out, on a lean of 5°" {
+  for lean in 5..=flattest_lean {
+    truth = Axis(lean * 4, lean)
+    for turn in 0..360 {
+      if optics.level(truth, Pose { turn: F64(turn) }) > 0 { continue }
+      if optics.level(truth, Pose { turn: F64(turn), tilt: 45.0 }) > optics.dark_level { continue }
+      is_hidden_from_meter = lean == 5 and (truth.bearing + turn - 90).floor_mod(180) is 3 | 177
+      for tilt in -max_tilt..=max_tilt {
+        for stance in Stance.all {
+          recorded = Reading { grain: 1, turn, tilt, stance }.axis()
+          is_turn_named = between(recorded, truth).cause() == :turn
+          expect is_turn_named == (is_hidden_from_meter and recorded.lean >= 5)
+        }
+      }
+    }
+  }
+}
