@@ -44,7 +44,7 @@ test "the debrief counts each grain once, and explains each kind of mistake" {
   expect tab.texts(css(".mistakes p")) == [
     "For grains 1 and 27, you followed the wrong one of the two dark directions. Only tilting tells them apart. You tilted grain 27 by less than 15° before you chose.",
     "For grain 19, you swapped upright and flat in the last step. Black means upright.",
-    "For grain 25, the stage wasn't at the darkest point. Watch for the meter's lowest level.",
+    "For grain 25, the tilt in step 3 was out. Watch for the meter's lowest level.",
   ]
 }
 

@@ -1,6 +1,7 @@
 // Whether all of the debrief's table can be seen without scrolling sideways.
 import test_tabs { BrowserTab, css, role, wait }
-import ./helpers { open_lab, readings_of, store_readings }
+import ./helpers { open_lab, open_with, reading_at, readings_of, store_readings }
+import ./rules/axis { Axis }
 
 with test_tabs
 
@@ -42,6 +43,19 @@ test "every value and button is whole on a phone, a tablet and a laptop" {
   expect_whole(tab, each(390, 768, 1024, 1280))
   expect tab.is_visible("Upright and flat swapped")
   expect tab.bounding_boxes(css(".grains td")).size == 3 * 8
+}
+
+// Grain 7 is truly at 304°, 53°, which gives its line the most digits.
+test "the line under an off-target verdict is whole, and below the verdict" {
+  tab = open_with(:young, [reading_at(7, Axis(144, 12))])
+  tab.click(role(:tab, "Debrief"))
+  for width in [320, 390, 768, 800, 1024, 1280] {
+    expect_whole(tab, width)
+    expect tab.is_visible("Bearing out by 160°, lean by 41°")
+    (verdict, line) = (tab.bounding_box(css(".verdict")), tab.bounding_box(css(".out-by")))
+    cell = tab.bounding_box(css("td:has(.out-by)"))
+    expect verdict.y + verdict.height <= line.y and line.y + line.height <= cell.y + cell.height
+  }
 }
 
 // Grain 19's row has the longest verdict and the longest angles.

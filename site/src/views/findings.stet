@@ -2,6 +2,7 @@
 import ../rules/bench
 import ../rules/marking { Mark, Verdict }
 import ../rules/core { Core }
+import ../rules/miss { Cause, Miss }
 import ../rules/optics
 import ../rules/sampling { Preference, Sample }
 
@@ -53,7 +54,7 @@ pub fn explanation(marks: [Mark], verdict: Verdict) -> Text? {
     :on_target => "Every axis that you recorded is where it should be."
     :quarter_turn => quarter_turns(found)
     :wrong_stance => wrong_stances(found)
-    :off_target => "For {named(found)}, the stage wasn't at the darkest point. Watch for the meter's lowest level."
+    :off_target => off_targets(found)
   }
 }
 
@@ -87,6 +88,26 @@ fn wrong_stances(marks: [Mark]) -> Text {
 fn rightly_called_shining(mark: Mark) -> Bool {
   mark.reading.stance == :flat
     and optics.level(mark.grain.axis, bench.last_pose(mark.reading)) > optics.dark_level
+}
+
+fn off_targets(marks: [Mark]) -> Text {
+  var sentences = List<Text>()
+  for cause in Cause.all {
+    found = marks.filter(mark => miss.of(mark)?.cause() == cause)
+    if not found.is_empty() { sentences.push("For {named(found)}, {what_was_out(cause)}") }
+  }
+
+  sentences.join(" ")
+}
+
+table what_was_out(cause: Cause) -> Str {
+  :turn => "the turn in step 1 was out. Turn until the meter reads 0."
+  :tilt => "the tilt in step 3 was out. Watch for the meter's lowest level."
+}
+
+pub fn out_by(found: Miss) -> Text {
+  bearing = found.bearing else return "Lean out by {found.lean}°"
+  "Bearing out by {bearing}°, lean by {found.lean}°"
 }
 
 pub table choice_title(preference: Preference) -> Str {

@@ -5,8 +5,10 @@ import icons { Icon }
 import extra/data_table
 import ../lab
 import ../rules/marking { Mark, Verdict }
+import ../rules/miss
 import ../rules/slice { GrainNumber }
 import ../screens
+import ./findings
 
 data Row {
   grain: GrainNumber,
@@ -17,6 +19,7 @@ data Row {
   true_lean: Int,
   error: Int,
   verdict: Verdict,
+  out_by: Text?,
   tries: Int,
 }
 
@@ -32,6 +35,7 @@ fn row_of(mark: Mark) -> Row {
     true_lean: mark.grain.axis.lean,
     error: mark.error,
     verdict: mark.verdict,
+    out_by: miss.of(mark).map(findings.out_by),
     tries: mark.tries,
   }
 }
@@ -55,7 +59,7 @@ pub view GrainTable(marks: List<Mark>) {
   live rows = marks.map(row_of)
   live columns = [
     data_table.column("grain", "Grain", cell_class: "card-top"),
-    data_table.column("verdict", "Verdict", width: 210, cell_class: "card-top"),
+    data_table.column("verdict", "Verdict", width: 250, cell_class: "card-top"),
     data_table.column("width", "Width"),
     data_table.column("bearing", "Your bearing, lean"),
     data_table.column("true_bearing", "True bearing, lean"),
@@ -87,7 +91,10 @@ pub view GrainTable(marks: List<Mark>) {
 view Cell(row: Row, field: Str) {
   match field {
     "grain" => "{row.grain}"
-    "verdict" => <span class="verdict {row.verdict.name}">{row.verdict.label}</span>
+    "verdict" => {
+      <span class="verdict {row.verdict.name}">{row.verdict.label}</span>
+      if row.out_by is some(figures) { <div class="out-by">{figures}</div> }
+    }
     "width" => "{row.width.to_fixed(1)} mm"
     "bearing" => "{row.bearing}°, {row.lean}°"
     "true_bearing" => "{row.true_bearing}°, {row.true_lean}°"
