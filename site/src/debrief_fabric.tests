@@ -1,6 +1,8 @@
 // The debrief's three fabrics, and what it says moved the student's.
 import test_tabs { BrowserTab, css, role, wait }
-import ./helpers { exactly, first_grains, open_with, quarter_turns_out, text_of }
+import ./helpers {
+  choose_slice, exactly, first_grains, open_lab, open_with, quarter_turns_out, readings_of, text_of,
+}
 import ./rules/core { Core }
 import ./rules/reading { Reading }
 
@@ -8,6 +10,7 @@ with test_tabs
 
 const more_care = "Measuring more carefully would help most."
 const more_grains = "More grains, picked at random, would help most."
+const by_chance = "Young ice has no real pattern, but by chance a few slices show a faint one."
 const flowing_dozen = "0.54, 0.44, 0.02 | Girdle | Pole: bearing 307°, lean 89°"
 const flowing_slice = "The whole slice | 0.52, 0.45, 0.03 | Girdle | Pole: bearing 311°, lean 89°"
 
@@ -83,6 +86,46 @@ test "the bench's weighting holds in the debrief, and changes no other card, nor
   expect row(tab, 1).contains("0.81, 0.11, 0.08")
   expect others.size == 4 and tab.texts(css(".cards .panel, .grains")) == others
   expect tab.downloads()[0].text() == tab.downloads()[1].text()
+}
+
+// The readings are all of one axis, so the student's own row is always a cluster.
+fn young_debrief(number: Int, grains: Size) -> BrowserTab {
+  tab = open_lab()
+  choose_slice(tab, "{number}")
+  notebook = "\"young/{number}\": {readings_of(first_grains(grains))}"
+  tab.store(:unsent, "notebooks", `{"notebooks": {` + notebook + "}}")
+  tab.click(role(:tab, "Debrief"))
+  tab
+}
+
+test "a young slice that shows a pattern by count is said to do so by chance, under the rows" {
+  tab = young_debrief(6, 5)
+  expect row(tab, 3).starts_with("The whole slice | 0.44, 0.30, 0.26 | Cluster |")
+  expect tab.texts(css(".fabric-table p")) == [by_chance, movement(tab)]
+  tab.click("By area")
+  expect row(tab, 3).contains("No clear pattern") and not tab.is_visible(by_chance)
+}
+
+test "a young slice's girdle is put down to chance too" {
+  tab = young_debrief(9, 5)
+  expect row(tab, 3).contains("Girdle") and tab.is_visible(by_chance)
+}
+
+test "the remark about chance goes by the whole young slice, as it's weighted, from five grains on" {
+  (number, grains, by_count, by_area) =
+    each((30, 5, false, true), (1, 5, false, false), (6, 4, false, false), (30, 4, false, false))
+
+  tab = young_debrief(number, grains)
+  expect tab.is_visible(by_chance) == by_count
+  tab.click("By area")
+  expect tab.is_visible(by_chance) == by_area
+}
+
+test "the pattern of flowing or deep ice is never put down to chance" {
+  (core, pattern) = each((Core.flowing, "Girdle"), (Core.deep, "Cluster"))
+  tab = debrief_of(core, exactly(core, first_grains(5)))
+  tab.click(each("By count", "By area"))
+  expect row(tab, 3).contains(pattern) and not tab.is_visible(by_chance)
 }
 
 test "the three fabrics are whole at every width" {

@@ -17,6 +17,11 @@ pub fn choose_core(tab: BrowserTab, core: Core) {
   tab.type("Core", "{core.title}, {core.depth} down")
 }
 
+pub fn choose_slice(tab: BrowserTab, number: Str) {
+  tab.type("Slice", number)
+  tab.press("enter")
+}
+
 pub const black = "#000000ff"
 
 // Its coordinates run from -310 to 310, with y pointing down.

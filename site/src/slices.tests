@@ -1,17 +1,13 @@
 import math { pi }
 import test_tabs { BrowserTab, css, role }
 import ./helpers {
-  answer, choose_core, fill_of, grain, measure, open_lab, readings_of, store_readings, text_of,
+  answer, choose_core, choose_slice, fill_of, grain, measure, open_lab, readings_of, store_readings,
+  text_of,
 }
 import ./rules/core { Core }
 import ./rules/golden
 
 with test_tabs
-
-fn choose_slice(tab: BrowserTab, number: Str) {
-  tab.type("Slice", number)
-  tab.press("enter")
-}
 
 test "each slice keeps its own grains and notebook, and the choice lasts through a reload" {
   tab = open_lab()

@@ -29,6 +29,9 @@ pub view FabricTable() {
     </header>
     if @compared is some(compared) {
       <Rows compared={compared}/>
+      if fabric_wording.by_chance(archive.core, compared.whole.pattern) is some(remark) {
+        <p>{remark}</p>
+      }
       <p class="movement">{fabric_wording.movement(compared)}</p>
     } else {
       <p>{fabric_wording.too_few}</p>

@@ -1,5 +1,6 @@
 // How a fabric is put into words, on the bench and in the debrief.
 import ../rules/comparison { Comparison }
+import ../rules/core { Core }
 import ../rules/fabric { Pattern }
 import ../rules/strengths { Strengths }
 import ./wording
@@ -27,6 +28,12 @@ pub fn direction(pattern: Pattern) -> Text? {
     :cluster(main_axis) => "Main axis: {wording.direction(main_axis)}"
     :girdle(pole) => "Pole: {wording.direction(pole)}"
   }
+}
+
+// Axes that point every way pass for a pattern about one time in ten.
+pub fn by_chance(core: Core, whole: Pattern) -> Str? {
+  if core != :young or whole == :unclear { return none }
+  "Young ice has no real pattern, but by chance a few slices show a faint one."
 }
 
 pub fn movement(compared: Comparison) -> Text {
