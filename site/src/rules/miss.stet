@@ -13,11 +13,21 @@ pub type Cause = turn | tilt
 
 // It's none unless the grain is off target.
 pub fn of(mark: Mark) -> Miss? {
+  claim (result is none) == (mark.verdict != :off_target)
+
   if mark.verdict != :off_target { return none }
   split(mark.reading.axis(), mark.grain.axis, mark.error)
 }
 
 fn split(recorded: Axis, truth: Axis, error: Lean) -> Miss {
+  spec has_bearing = recorded.lean >= 5 and truth.lean >= 5
+  spec one_way = (recorded.bearing - truth.bearing).abs()
+  spec short_way = min(one_way, 360 - one_way)
+  claim if not has_bearing { result.bearing is none and result.lean == error }
+  claim if has_bearing and short_way <= 90 {
+    result.bearing == short_way and result.lean == (recorded.lean - truth.lean).abs()
+  }
+
   if min(recorded.lean, truth.lean) < least_lean_with_direction {
     return Miss { bearing: none, lean: error }
   }
@@ -42,4 +52,30 @@ fn split(recorded: Axis, truth: Axis, error: Lean) -> Miss {
 // A poor turn spoils the later steps, so it's named even if the lean is further out.
 pub fn Miss.cause(self) -> Cause {
   if @bearing is some(degrees) and degrees >= least_poor_turn { :turn } else { :tilt }
+}
+
+// The grains that the debrief names for one of the two steps.
+pub fn put_down_to(marks: [Mark], cause: Cause) -> List<Mark> {
+  marks.filter(mark => of(mark)?.cause() == cause)
+}
+
+// An off-target grain is named for exactly one step, the one that its figures call for, and no
+// other grain is named for either.
+pub proof fn named_as_its_figures_say(marks: [Mark], mark: Mark) {
+  spec for_turn = put_down_to(marks, :turn).has(mark)
+  spec for_tilt = put_down_to(marks, :tilt).has(mark)
+  claim (for_turn or for_tilt) == (marks.has(mark) and mark.verdict == :off_target)
+  claim not (for_turn and for_tilt)
+  claim for_turn == (marks.has(mark) and of(mark)?.bearing is some(degrees) and degrees >= 3)
+}
+
+// Nobody is told that a good turn was out, wherever their tilt took the axis. Nor is a poor one
+// passed over, unless an axis is too steep to have a bearing.
+pub proof fn only_a_poor_turn_is_blamed(mark: Mark) {
+  // How far round from the left-to-right line the true axis was, with the stage at that turn.
+  spec askew = (mark.grain.axis.bearing + mark.reading.turn - 90).floor_mod(180)
+  spec has_bearing = mark.reading.axis().lean >= 5 and mark.grain.axis.lean >= 5
+  claim if of(mark) is some(found) {
+    (found.cause() == :turn) == (has_bearing and 3 <= askew <= 177)
+  }
 }

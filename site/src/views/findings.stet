@@ -93,7 +93,7 @@ fn rightly_called_shining(mark: Mark) -> Bool {
 fn off_targets(marks: [Mark]) -> Text {
   var sentences = List<Text>()
   for cause in Cause.all {
-    found = marks.filter(mark => miss.of(mark)?.cause() == cause)
+    found = miss.put_down_to(marks, cause)
     if not found.is_empty() { sentences.push("For {named(found)}, {what_was_out(cause)}") }
   }
 
