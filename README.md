@@ -40,7 +40,7 @@ Under each "Off target" verdict, and no other, the debrief's table splits the er
 - **They go by the nearer end** of the recorded axis, as the error does, since opposite ends are the same answer. So 133°, 88°, against a true 313°, 84°, is "Bearing out by 0°, lean by 8°". For a tilt that goes past upright, see the open question.
 - **The step** is step 1, the turn, if the bearing is out by 3° or more, even if the lean is further out. Otherwise it's step 3, the tilt. The debrief has a sentence for each step that has grains, with step 1 first.
 
-Where both steps were out, only one is named.
+Where both steps were out, only one is named. On a true lean of exactly 5°, the meter still reads 0 with the turn 3° out, so step 1 can be named for a student who did leave it at 0.
 
 ## The fabric
 
@@ -94,9 +94,15 @@ The proofs stop at the edge of rules/, but for those about erasing. That the pag
 - Only tested: that a student is blamed for the last step only if their answer went against the meter. An axis that's left a few degrees short of upright does shine, and the debrief then blames an earlier step.
 - Only tested: the areas, the average leans, the debrief's wording, and the finding about any other choice of grains. That's a rank-sum test. It calls about one fair pick in twenty a preference for large grains, and as many a preference for small ones. Grains from the middle third alone are never called a preference.
 
+**Each off-target grain is put down to exactly one of the two steps, in agreement with its figures.**
+- Proved: a grain has figures, and is named for a step, just when it's off target. It's never named for both, and it's named for step 1 just when its figure for the bearing is 3° or more.
+- Proved: step 1 is named just when the stage's turn was 3° or more from lining up the true axis, by either end, and both axes lean by 5° or more. So no tilt can get a good turn blamed.
+- Proved: if either axis leans by 4° or less, the one figure is the error. Otherwise, for bearings up to 90° apart, the figures are the gaps in bearing and in lean.
+- Only tested: the figures for bearings that are further apart, as they are past flat or past upright. That the two figures account for the error, and that a turn which reads 0 in the right direction isn't blamed, but for the limit above. The table's line and the two sentences.
+
 **The student's fabric comes from their latest recorded axes, and the grains' areas, alone.** It gives away no true axis, and the order of measuring, repeats and which end was followed make no difference.
 - Proved: two notebooks that have the same latest axis for each grain give the same fabric, on any two slices whose grains have the same areas. By count, the areas needn't match.
-- Only tested: that it's the right fabric. The eigenvalues and eigenvectors are checked against their definition, on 3,000 random sets of axes and on sets with equal strengths. The weighting, the five grains that it takes, the plot's marks and all of the debrief's comparison are tested on worked cases.
+- Only tested: that it's the right fabric. The eigenvalues and eigenvectors are checked against their definition, on 3,000 random sets of axes and on sets with equal strengths. The weighting, the five grains that it takes, the plot's marks, all of the debrief's comparison and its remark about young ice are tested on worked cases.
 
 **The strengths shown are never negative, never rise from first to third, and add up to exactly 1.00.**
 - Proved: that, of their hundredths. Each is its eigenvalue rounded down, or one hundredth more. None is passed over for one whose remainder is more than a millionth smaller, nor for a later one whose remainder is no larger. A clear pattern is a cluster or a girdle by the rule above.
