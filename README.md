@@ -57,7 +57,9 @@ Axes that point every way pass the bar of 1.5 about one time in ten. So when a y
 
 ## The rules that it keeps
 
-The proofs stop at the edge of rules/, but for those about erasing. That the page passes those rules the right slice, readings and answers, and draws what they return, is only tested. So is anything that's worked out with sines and cosines.
+The proofs are about the rules in site/src/rules, apart from one about Start over. Two things are only tested, for every rule below:
+- That the page gives the rule the right slice, readings and answers, and shows what comes back.
+- Anything that's worked out with sines and cosines, such as the light, the angle between two axes and the fabric's eigenvalues.
 
 **Each grain keeps one true axis.**
 - Checked by the compiler: other files can't change a slice's grains, and cutting one uses neither the clock nor fresh randomness.
@@ -77,7 +79,7 @@ The proofs stop at the edge of rules/, but for those about erasing. That the pag
 
 **An answer that's taken back has no effect on the recorded axis.**
 - Proved: "It lights up" turns the stage by a quarter, and no other answer turns it. An answer that the step doesn't offer does nothing.
-- Proved: after any run of picks, turns, tilts, answers, Backs and Cancels, a reading is given just when a fourth answer stands. It's of the grain that was last picked, and its turn, tilt and stance come from the four answers that stand and from no others.
+- Proved: whatever picks, turns, tilts, answers, Backs and Cancels came before, answering step 4 gives a reading, and no other answer does. It's of the grain that was last picked. Its turn, its tilt and whether it's upright or flat come only from the four answers that weren't taken back.
 - Proved: after an answer in step 1, 2 or 3, any turning or tilting, and Back, the bench is as it was when the answer was given. The exceptions are that step 2 comes back level, and that answering step 1 starts a new count of how far you tilted.
 - Only tested: that the buttons and keys make those moves, and the lines that are drawn afterward. What a reading says of how far you tilted, and of the tutor's help.
 
@@ -87,8 +89,9 @@ The proofs stop at the edge of rules/, but for those about erasing. That the pag
 
 **The debrief exposes quarter-turn mistakes, and a preference for large grains.**
 - Proved: a reading that was taken within 15° of the wrong dark position is marked as a quarter turn out, unless it's on target anyway or the axis leans by 4° or less. One that was taken within 45° of the right position never is, and nor is a reading of so upright an axis.
-- Proved: upright and flat are only said to be swapped if the other answer would have been within 15°. If it would, a reading that was taken within 45° of the right position is marked so, unless it's on target anyway.
-- Proved: a grain's rank counts the slice's grains that have a smaller area, and the three bars count the chosen grains by their ranks. Size is judged from five grains on. Eight or more that all come from the largest third are always called a preference for large grains, and likewise for the smallest. Nobody is said to favor large grains unless their average rank is above the middle, or small ones unless it's below.
+- Proved: upright and flat are only said to be swapped if the other answer would have been within 15°. Such a swap is always named if the turn was within 45° of the right position, unless the reading is on target anyway.
+- Proved: a grain's rank is the number of the slice's grains that are smaller, and the three bars count the chosen grains in each third by rank.
+- Proved: size is judged from five grains on. Eight or more that all come from the largest third are always called a preference for large grains, and likewise for the smallest. Nobody is said to favor large grains unless their average rank is above the middle, or small ones unless it's below.
 - Proved: the figure under that finding is the share of the other 89 grains that are smaller, averaged over the chosen grains, to the nearest percent with a half going up. It's above 50% whenever the finding is large grains, and below 50% whenever it's small ones.
 - Only tested: that the meter agrees about which position is right. From a meter at 0, for leans of 5° to 85°, a student who goes by the tilt test is never marked as a quarter turn out, and one who goes against it always is, unless they're on target anyway.
 - Only tested: that a student is blamed for the last step only if their answer went against the meter. An axis that's left a few degrees short of upright does shine, and the debrief then blames an earlier step.
@@ -96,22 +99,26 @@ The proofs stop at the edge of rules/, but for those about erasing. That the pag
 
 **Each off-target grain is put down to exactly one of the two steps, in agreement with its figures.**
 - Proved: a grain has figures, and is named for a step, just when it's off target. It's never named for both, and it's named for step 1 just when its figure for the bearing is 3° or more.
-- Proved: step 1 is named just when the stage's turn was 3° or more from lining up the true axis, by either end, and both axes lean by 5° or more. So no tilt can get a good turn blamed.
-- Proved: if either axis leans by 4° or less, the one figure is the error. Otherwise, for bearings up to 90° apart, the figures are the gaps in bearing and in lean.
-- Only tested: the figures for bearings that are further apart, as they are past flat or past upright. That the two figures account for the error, and that a turn which reads 0 in the right direction isn't blamed, but for the limit above. The table's line and the two sentences.
+- Proved: a turn within 2° of right, by either end of the axis, is never blamed. An off-target grain whose turn was further out is always put down to step 1, unless its true or its recorded axis leans by 4° or less. Then step 3 is named, however poor the turn was.
+- Proved of the rule that splits an error: if either axis leans by 4° or less, the one figure is the whole error. Otherwise, for bearings up to 90° apart, the figures are the gaps in bearing and in lean.
+- Only tested: that this rule is given the row's own axes and error. The figures for bearings that are over 90° apart, as they are past flat or past upright. That the two figures account for the error, and that a turn which reads 0 in the right direction isn't blamed, but for the limit above. The table's line and the two sentences.
 
 **The student's fabric comes from their latest recorded axes, and the grains' areas, alone.** It gives away no true axis, and the order of measuring, repeats and which end was followed make no difference.
 - Proved: two notebooks that have the same latest axis for each grain give the same fabric, on any two slices whose grains have the same areas. By count, the areas needn't match.
 - Only tested: that it's the right fabric. The eigenvalues and eigenvectors are checked against their definition, on 3,000 random sets of axes and on sets with equal strengths. The weighting, the five grains that it takes, the plot's marks, all of the debrief's comparison and its remark about young ice are tested on worked cases.
 
 **The strengths shown are never negative, never rise from first to third, and add up to exactly 1.00.**
-- Proved: that, of their hundredths. Each is its eigenvalue rounded down, or one hundredth more. None is passed over for one whose remainder is more than a millionth smaller, nor for a later one whose remainder is no larger. A clear pattern is a cluster or a girdle by the rule above.
-- Checked on every call: that the eigenvalues are from 0 to 1, in order, and add up to 1, to within two trillionths.
-- Only tested: that a later remainder has to be more than a millionth larger to win. Whether a pattern is clear, even at exactly 1.5. How the hundredths are printed.
+- Proved: that sentence, for every fabric.
+- Proved of the rounding: each number is rounded down to hundredths, or is one hundredth more than that. A spare hundredth goes to the larger remainder, to within a millionth, and to the earlier in an exact tie.
+- Proved of the rule for patterns: it tells a cluster from a girdle as "The fabric" says.
+- Checked on every call: that the numbers to be rounded are from 0 to 1, in order, and add up to 1, to within two trillionths.
+- Only tested: that those numbers are the fabric's eigenvalues, and that the pattern goes by the strengths shown. That a tie to within a millionth goes to the earlier too. Whether a pattern is clear, even at exactly 1.5. How the hundredths are printed.
 
 **Each slice keeps its own notebook.**
 - Proved: recording adds just that reading, Undo takes off just the last, and Start over empties the notebook. None of them changes another slice's. Notebooks that haven't been damaged read back as they were saved.
-- Proved of the whole page, by Stet's experimental model of pages: Start over's erasing is only called after a yes to a question. The compiler checks that nothing else calls the rule that erases a notebook. That Undo takes off one reading for a click, or for a double click, is only tested.
+- Proved of the whole page, by Stet's experimental model of pages: Start over's erasing only runs after the student has said yes to a question. The compiler checks that nothing else calls the rule that erases a notebook.
+- Only tested: that Start over erases the slice that's on show. That Undo takes off one reading for a click, or for a double click.
+- Only tried by hand: that a yes erases nothing if another tab changed the slice while the question was open.
 - Only tested: that a saved reading which can't be read costs no other reading, of its own slice or of another, and that the student is told. That an earlier version's notebooks are kept. That nothing is saved where a crash could lose it, though a real crash has only been tried by hand. The browser's storage itself.
 
 The page tests also cover dragging and touch, the keys, saving, two tabs at once and a phone's screen. They check that the debrief's table of grains is whole, with no scrolling sideways, at widths from 320 to 1600 pixels, and its table of fabrics from 320 to 1280. Their rows become cards where the columns wouldn't fit.
