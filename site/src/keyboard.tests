@@ -1,5 +1,5 @@
-import test_tabs { css, role, wait }
-import ./helpers { eyepiece, grain, open_lab, text_of }
+import test_tabs { BrowserTab, css, role, wait }
+import ./helpers { eyepiece, grain, open_lab, readings_of, store_readings, text_of }
 
 with test_tabs
 
@@ -66,4 +66,43 @@ test "a drag that's interrupted by a key doesn't go on to move the next step's d
   expect text_of(tab, ".tilt-angle") == "0°"
   tab.press("escape")
   expect text_of(tab, ".turn-angle") == "90°"
+}
+
+fn after_undoing_grain_6() -> BrowserTab {
+  tab = open_lab()
+  store_readings(tab, readings_of([4, 5, 6]))
+  tab.click("Undo last reading")
+  tab
+}
+
+test "after a click on Undo and a key that picks a grain, Enter and Space take off nothing more" {
+  tab = after_undoing_grain_6()
+  for key in [each("n", "p", "r"), "enter", "space"] { tab.press(key) }
+  expect text_of(tab, ".count") == "2 grains"
+  expect tab.is_visible("Step 1 of 4")
+}
+
+test "Undo still works for someone who tabs on to it" {
+  tab = after_undoing_grain_6()
+  tab.press("n")
+  for _ in 0..12 {
+    if not tab.is_focused("Undo last reading") { tab.press("tab") }
+  }
+
+  tab.press("enter")
+  expect text_of(tab, ".count") == "1 grain"
+}
+
+test "after a click on the Bench tab and N, an arrow turns the stage" {
+  tab = open_lab()
+  tab.click(role(:tab, "Bench"))
+  for key in ["n", "right"] { tab.press(key) }
+  expect text_of(tab, ".grain-name, .turn-angle") == "Grain 1 | 1°"
+}
+
+test "after a click on the Bench tab alone, an arrow opens the debrief" {
+  tab = open_lab()
+  tab.click(role(:tab, "Bench"))
+  tab.press("right")
+  expect tab.is_visible("Nothing to mark yet")
 }
