@@ -1,0 +1,66 @@
+// A click leaves the focus on its control, where Enter, Space and the arrow keys would go on to
+// act.
+import test_tabs { BrowserTab, css }
+import ./helpers { open_lab, readings_of, store_readings, text_of }
+import ./keys
+
+with test_tabs
+
+// Opens a bench with three readings, at this step. In step 0, no grain is picked.
+fn open_at(step: Size) -> BrowserTab {
+  tab = open_lab()
+  start_again(tab, step)
+  tab
+}
+
+fn start_again(tab: BrowserTab, step: Size) {
+  store_readings(tab, readings_of([4, 5, 6]))
+  tab.reload()
+  for key in ["n", "a", "a", "a"][..step] { tab.press(key) }
+}
+
+fn buttons_in(tab: BrowserTab, part: Str) -> List<Text> {
+  tab.texts(css("{part} button")).filter(label => not label.is_blank())
+}
+
+test "once a key has picked a grain, Enter, Space and an arrow only turn the stage, whatever had the focus" {
+  set_time_limit(2m)
+  (step, pick) = (each(0, 1), each("n", "p", "r"))
+  tab = open_at(step)
+  for control in buttons_in(tab, ".lab") + ["Turn", "Turn 1° more"] {
+    start_again(tab, step)
+    tab.press_in(control, pick)
+    picked = tab.screen()
+    for key in ["enter", "space"] {
+      tab.press(key)
+      expect tab.screen() == picked
+    }
+
+    tab.press("right")
+    expect tab.is_visible("Step 1 of 4") and text_of(tab, ".turn-angle") == "1°"
+  }
+}
+
+test "in any step, after any of the bench's keys, Enter and Space press no button outside the coach" {
+  set_time_limit(2m)
+  step = each(0..=4)
+  tab = open_at(step)
+  for control in buttons_in(tab, ".record") {
+    for command in keys.commands {
+      start_again(tab, step)
+      tab.press_in(control, command.keys)
+      before = tab.screen()
+      for key in ["enter", "space"] {
+        tab.press(key)
+        expect tab.screen() == before
+      }
+    }
+  }
+}
+
+test "someone who has tabbed to an answer can still nudge the stage, and then give it by Enter" {
+  tab = open_at(1)
+  tab.press_in("It's dark", "right")
+  tab.press("enter")
+  expect tab.is_visible("Step 2 of 4")
+}
