@@ -15,7 +15,8 @@ fn open_at(step: Size) -> BrowserTab {
 
 fn start_again(tab: BrowserTab, step: Size) {
   store_readings(tab, readings_of([4, 5, 6]))
-  tab.reload()
+  tab.press("escape")
+  tab.type("Turn", "0")
   for key in ["n", "a", "a", "a"][..step] { tab.press(key) }
 }
 

@@ -36,6 +36,15 @@ pub fn press(event: KeyEvent) {
     :back => lab.go_back()
     :cancel => lab.cancel()
   }
+
+  // Enter, Space and the arrows mustn't go on to press whatever was clicked before. Someone who has
+  // tabbed to one of the coach's own controls keeps it until they pick another grain.
+  has_picked = chosen is :step_grain(_) | :random and lab.bench.step == :darkening
+  if has_picked or is_on_button_outside_coach() { Window.focus("slice") }
+}
+
+fn is_on_button_outside_coach() -> Bool {
+  not Window.find("button:focus:not(.coach *)", "").is_empty()
 }
 
 fn step_grain(by: Int) {

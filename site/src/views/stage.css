@@ -8,6 +8,7 @@ svg {
   display: block;
   width: 100%;
   overflow: visible;
+  outline: none;
   user-select: none;
   touch-action: none;
   cursor: grab;

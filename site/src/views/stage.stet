@@ -44,6 +44,8 @@ pub view Stage() {
 
   <div class="stage {lab.bench.step.name}">
     <svg
+      id="slice"
+      tabindex="-1"
       viewBox="-310 -310 620 620"
       role="img"
       aria-label="The slice of ice on its stage"
