@@ -1,5 +1,7 @@
 import test_tabs { BrowserTab, css, role, wait }
-import ./helpers { eyepiece, grain, open_lab, readings_of, store_readings, text_of }
+import ./helpers {
+  choose_slice, eyepiece, grain, measure, open_lab, readings_of, store_readings, text_of,
+}
 
 with test_tabs
 
@@ -105,4 +107,37 @@ test "after a click on the Bench tab alone, an arrow opens the debrief" {
   tab.click(role(:tab, "Bench"))
   tab.press("right")
   expect tab.is_visible("Nothing to mark yet")
+}
+
+fn picked_by(tab: BrowserTab, key: Str) -> Text {
+  tab.press(key)
+  text_of(tab, ".grain-name")
+}
+
+test "N and P go on from the last reading, so N and four answers measure one grain after another" {
+  tab = open_lab()
+  measure(tab, 5, 0, 0, "It shines")
+  for number in 6..=8 {
+    expect picked_by(tab, "n") == "Grain {number}"
+    for _ in 0..4 { tab.press("a") }
+  }
+
+  expect text_of(tab, ".count") == "4 grains"
+  tab.reload()
+  expect picked_by(tab, "n") == "Grain 9"
+  tab.press("escape")
+  expect picked_by(tab, "p") == "Grain 7"
+  tab.press("escape")
+  tab.click("Undo last reading")
+  expect picked_by(tab, "n") == "Grain 8"
+  choose_slice(tab, "2")
+  tab.click(role(:tab, "Bench"))
+  expect picked_by(tab, "n") == "Grain 1"
+}
+
+test "N and P wrap round from the last reading too" {
+  (last, key, expected) = each((90, "n", "Grain 1"), (1, "p", "Grain 90"))
+  tab = open_lab()
+  store_readings(tab, readings_of([40, last]))
+  expect picked_by(tab, key) == expected
 }
