@@ -2,6 +2,7 @@ import test_tabs { BrowserTab, css, role, wait }
 import ./helpers {
   choose_slice, eyepiece, grain, measure, open_lab, readings_of, store_readings, text_of,
 }
+import ./rules/slice { GrainNumber }
 
 with test_tabs
 
@@ -140,4 +141,40 @@ test "N and P wrap round from the last reading too" {
   tab = open_lab()
   store_readings(tab, readings_of([40, last]))
   expect picked_by(tab, key) == expected
+}
+
+type Move = next | previous | record | cancel | undo | reload
+type Few<T> = List<T> where it.size <= 12
+
+test "N and P step from the picked grain, or else from the last that was read" (
+  at_first: Few<GrainNumber>,
+  moves: Few<Move>,
+) {
+  var notebook = at_first.map(number => Int(number)), picked: Int? = none
+  tab = open_lab()
+  store_readings(tab, readings_of(notebook))
+  for move in moves {
+    from = if picked is none { notebook.last() } else { picked }
+    match move {
+      :next => {
+        tab.press("n")
+        picked = if from is some(number) and number < 90 { number + 1 } else { 1 }
+      }
+      :previous => {
+        tab.press("p")
+        picked = if from is some(number) and number > 1 { number - 1 } else { 90 }
+      }
+      :record => {
+        for _ in 0..4 { tab.press("a") }
+        if picked.take() is some(number) { notebook.push(number) }
+      }
+      :cancel | :reload => {
+        if move == :cancel { tab.press("escape") } else { tab.reload() }
+        picked = none
+      }
+      :undo => if notebook.pop() is not none { tab.click("Undo last reading") }
+    }
+
+    expect text_of(tab, ".grain-name") == (picked.map(number => "Grain {number}") else "")
+  }
 }
