@@ -28,6 +28,8 @@ That rule is for axes that lean by 5° to 85°. One that's more nearly upright r
 
 **Show me** does the moving for any step. If the tutor advises "It stays dark" while the meter reads above "Dark", it says why: step 1 was left above 0, or else the axis is so nearly upright that either line will do. While its advice shows in step 2, the line about a faint glow is hidden.
 
+**N and P** pick the next and the previous grain, wrapping round. With no grain picked, they go on from the grain of this notebook's last reading. With an empty notebook, they pick 1 and 90.
+
 **A key that picks a grain** moves the focus to the slice, so that Enter, Space and the arrows don't act on whatever was clicked before. The bench's other keys do so too, if a button outside the coach has the focus. Tab still reaches every control.
 
 After a dozen grains, open the **Debrief**, which reveals the true axes, names your mistakes, and says whether you favored large grains. **How it works** explains the optics and the fabric, and lists the keys.

@@ -1,5 +1,6 @@
 // The bench's keyboard shortcuts.
 import widgets/shortcuts { Command }
+import ./archive
 import ./lab
 import ./rules/slice { grain_count }
 
@@ -48,7 +49,8 @@ fn is_on_button_outside_coach() -> Bool {
 }
 
 fn step_grain(by: Int) {
-  from: Int = lab.bench.grain else if by > 0 { grain_count } else { 1 }
+  last_read: Int = archive.readings.last()?.grain else if by > 0 { grain_count } else { 1 }
+  from: Int = lab.bench.grain else last_read
   lab.tap((from - 1 + by).floor_mod(grain_count) + 1)
 }
 
