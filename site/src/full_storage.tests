@@ -1,6 +1,8 @@
 // What a student is told when the browser won't save their notebooks.
 import test_tabs { BrowserTab, css, role }
-import ./helpers { measure, open_lab, text_of }
+import ./helpers { measure, open_lab, readings_of, store_readings, text_of }
+import ./rules/notebook
+import ./rules/shelf { Label }
 
 with test_tabs
 
@@ -32,4 +34,72 @@ test "with storage full, every screen warns that readings aren't saved, until th
   expect not tab.is_visible(warning)
   tab.reload()
   expect text_of(tab, ".count") == "3 grains" and not tab.is_visible(warning)
+}
+
+type Move = fill | free | record | undo | erase | change_weighting | record_in_other_tab | reload
+type Moves = List<Move> where it.size <= 12
+
+fn record_next_grain(tab: BrowserTab) {
+  for key in ["n", "a", "a", "a", "a"] { tab.press(key) }
+}
+
+// The grains that a reload would bring back.
+fn saved_grains(tab: BrowserTab) -> Text {
+  text = tab.stored(:unsent, "notebooks") else panic("nothing is saved")
+  saved = shelf.from_text(text) else panic("it can't be read")
+  notebook.summarize(saved.readings(Label {})).size.with_noun("grain", "grains")
+}
+
+test "the warning shows just while a change to the notebook is unsaved" (
+  is_full_at_first: Bool,
+  moves: Moves,
+) {
+  (tab, other) = (open_lab(), open_lab())
+  store_readings(tab, readings_of([4, 5, 6]))
+  tab.set_storage_full(is_full_at_first)
+
+  // A tab that has fallen behind another can't save without erasing that one's readings.
+  var is_full = is_full_at_first, is_unsaved = false, is_behind = false
+  for move in moves {
+    if move is :undo | :erase and tab.is_disabled("Start over") { continue }
+    match move {
+      :fill | :free => {
+        is_full = move == :fill
+        tab.set_storage_full(is_full)
+      }
+      :record => record_next_grain(tab)
+      :undo => tab.click("Undo last reading")
+      :erase => for label in ["Start over", "Erase"] { tab.click(label) }
+      :change_weighting => tab.click(css("[aria-pressed=false]"))
+      :record_in_other_tab => if not is_full {
+        record_next_grain(other)
+        is_behind = is_unsaved
+      }
+      :reload => {
+        tab.reload()
+        (is_unsaved, is_behind) = (false, false)
+      }
+    }
+
+    if move is :record | :undo | :erase { is_unsaved = is_full or is_behind }
+    dismiss_any_notice(tab)
+    expect tab.is_visible(warning) or text_of(tab, ".count") == saved_grains(tab)
+    expect tab.is_visible(warning) == is_unsaved
+  }
+}
+
+test "the warning is in sight however the page is scrolled" {
+  (width, height) = each((320, 200), (667, 375), (390, 800), (1280, 800))
+  tab = open_lab()
+  tab.resize(width, height)
+  tab.set_storage_full(true)
+  record_next_grain(tab)
+  for screen in ["Bench", "Debrief", "How it works"] {
+    tab.click(role(:tab, screen))
+    for _ in 0..3 {
+      box = tab.bounding_box(css("[role=alert]", text: warning))
+      expect 0.0 <= box.y and box.y + box.height <= F64(height)
+      tab.scroll_by(css("[role=alert]"), 0.0, 400.0)
+    }
+  }
 }
