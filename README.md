@@ -36,6 +36,8 @@ After a dozen grains, open the **Debrief**, which reveals the true axes, names y
 
 There are three cores, each with 999 slices. The same core and number give everyone the same slice, so a class can share one. The browser keeps a notebook for each.
 
+**If the notebooks' latest save has failed,** as when storage is full, every screen says so at the foot of the window, and that can't be dismissed. The readings stay on the plot and in the debrief's download. The next reading, Undo or Erase tries to save them all again, and the warning goes once that works.
+
 ## Which step was out
 
 Under each "Off target" verdict, and no other, the debrief's table splits the error in two, as in "Bearing out by 6°, lean by 9°".

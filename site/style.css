@@ -59,6 +59,20 @@ h1, h2 { font-family: var(--font-heading) }
 
 .lab .alert { margin-bottom: 1rem }
 
+/* This warning stays in sight at the foot of the window, where its coming moves no control. */
+.lab .unsaved {
+  position: sticky;
+  bottom: 0;
+  z-index: 3;
+  margin: 1rem 0 0;
+  padding: 0.4rem 0.7rem;
+  background: #3a2c12;
+  color: var(--amber);
+  line-height: 1.25;
+}
+
+html:has(.unsaved) { scroll-padding-bottom: 4.5rem }
+
 /* Each verdict has one color, wherever it's shown. */
 .on_target { --verdict: #74e0b4 }
 .quarter_turn { --verdict: #ff7d9c }
@@ -102,4 +116,5 @@ h1, h2 { font-family: var(--font-heading) }
   .masthead [role=tablist] { gap: 0.7rem; font-size: 0.85rem }
   .panel { padding: 0.85rem }
   .panel h2 { font-size: 1.25rem }
+  .lab .unsaved { font-size: 0.8rem }
 }

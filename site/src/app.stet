@@ -44,6 +44,11 @@ view Page() {
         }
       </tabs.Panel>
     </main>
+    if archive.is_unsaved {
+      <div class="alert warning unsaved" role="alert">
+        "Your latest readings aren't saved on this device. Download them from the debrief before you leave."
+      </div>
+    }
     <dialog.ConfirmDialog/>
   </div>
 }

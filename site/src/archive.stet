@@ -18,9 +18,16 @@ pub live core = @label.value.core
 pub live number = @label.value.number
 pub live slice = Slice(@core, @number)
 
-live saved =
-  storage.slot("notebooks", @earlier_shelf.value, from_text: shelf.from_text, area: :unsent)
+// The usual notice of a failed save comes only once, so the page has its own warning.
+live saved = storage.slot(
+  "notebooks",
+  @earlier_shelf.value,
+  from_text: shelf.from_text,
+  area: :unsent,
+  shows_notice: false,
+)
 
+pub live is_unsaved = @saved.has_failed
 pub live readings = @saved.value.readings(@label.value)
 pub live entries = notebook.summarize(@readings)
 

@@ -1,6 +1,6 @@
 // What a student is told when the browser won't save their notebooks.
 import test_tabs { BrowserTab, css, role }
-import ./helpers { measure, open_lab, readings_of, store_readings, text_of }
+import ./helpers { measure, open_lab, text_of }
 import ./rules/notebook
 import ./rules/shelf { Label }
 
@@ -50,16 +50,17 @@ fn saved_grains(tab: BrowserTab) -> Text {
   notebook.summarize(saved.readings(Label {})).size.with_noun("grain", "grains")
 }
 
-test "the warning shows just while a change to the notebook is unsaved" (
+test "the warning shows whenever the notebook differs from what's saved, and never after a good save" (
   is_full_at_first: Bool,
   moves: Moves,
 ) {
+  // Each notebook here has like readings of grains 1, 2, 3 and so on, so its count says all.
   (tab, other) = (open_lab(), open_lab())
-  store_readings(tab, readings_of([4, 5, 6]))
+  for _ in 0..3 { record_next_grain(tab) }
   tab.set_storage_full(is_full_at_first)
 
   // A tab that has fallen behind another can't save without erasing that one's readings.
-  var is_full = is_full_at_first, is_unsaved = false, is_behind = false
+  var is_full = is_full_at_first, had_no_room = false, is_behind = false
   for move in moves {
     if move is :undo | :erase and tab.is_disabled("Start over") { continue }
     match move {
@@ -73,18 +74,18 @@ test "the warning shows just while a change to the notebook is unsaved" (
       :change_weighting => tab.click(css("[aria-pressed=false]"))
       :record_in_other_tab => if not is_full {
         record_next_grain(other)
-        is_behind = is_unsaved
+        is_behind = had_no_room
       }
       :reload => {
         tab.reload()
-        (is_unsaved, is_behind) = (false, false)
+        (had_no_room, is_behind) = (false, false)
       }
     }
 
-    if move is :record | :undo | :erase { is_unsaved = is_full or is_behind }
+    if move is :record | :undo | :erase { had_no_room = is_full or is_behind }
     dismiss_any_notice(tab)
     expect tab.is_visible(warning) or text_of(tab, ".count") == saved_grains(tab)
-    expect tab.is_visible(warning) == is_unsaved
+    expect had_no_room or not tab.is_visible(warning)
   }
 }
 
