@@ -73,3 +73,20 @@ test "an upright phone keeps the stage pinned over the coach" {
   expect tab.bounding_box(eyepiece())
     == BoundingBox { x: (F64(width) - size) / 2.0, y: 0.0, width: size, height: size }
 }
+
+// The sizes include those on each side of where the layout changes.
+test "in every step, each part of the coach can come into sight whole, from 320 × 200 up" {
+  set_time_limit(3m)
+  step = each(0..=4)
+  tab = open_lab()
+  for key in ["n", "a", "a", "a"][..step] { tab.press(key) }
+  for width in [320, 447, 448, 600, 735, 736, 1200] {
+    for height in [200, 300, 447, 448, 700] {
+      tab.resize(width, height)
+      expect not tab.overflows_horizontally(css("html"))
+      for place in 1..=tab.count(css(".coach > *")) {
+        bring_into_sight(tab, css(".coach > :nth-child({place})"), height)
+      }
+    }
+  }
+}
