@@ -118,3 +118,11 @@ html:has(.unsaved) { scroll-padding-bottom: 4.5rem }
   .panel h2 { font-size: 1.25rem }
   .lab .unsaved { font-size: 0.8rem }
 }
+
+@media (28rem <= width < 46rem) and (height < 28rem) {
+  .workbench {
+    display: grid;
+    grid-template: "coach stage" auto "plot plot" auto / minmax(16rem, 1fr) minmax(0, 1fr);
+    align-items: start;
+  }
+}

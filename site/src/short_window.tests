@@ -14,7 +14,7 @@ fn open_at_size(width: Int, height: Int) -> BrowserTab {
 }
 
 // Turns the wheel until a part's foot is at the window's, which is as far from a pinned stage as it
-// can be. The wheel needs something that's in sight to turn over.
+// can be.
 fn scroll_to(tab: BrowserTab, part: BoundingBox, height: Int) {
   tab.scroll_by(css(".lab"), 0.0, (part.y + part.height - F64(height)).ceil())
 }

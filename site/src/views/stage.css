@@ -52,11 +52,13 @@ text { fill: #b4c8d9; font-size: 12px; text-anchor: middle }
 
 .measured { fill: white; stroke: black; stroke-width: 1.5; pointer-events: none }
 
-/* On a phone the coach is under the stage, which has to stay in sight during a measurement. */
 @media (width < 46rem) {
   .stage { width: 100% }
   svg { max-width: max(15rem, 44svh); margin-inline: auto }
+}
 
+/* On a phone the coach is under the stage, which has to stay in sight during a measurement. */
+@media (width < 46rem) and (height >= 28rem) {
   .stage:not(.exploring) {
     position: sticky;
     top: 0;
@@ -64,4 +66,14 @@ text { fill: #b4c8d9; font-size: 12px; text-anchor: middle }
     border-radius: 14px;
     background: var(--night);
   }
+}
+
+/* In a shorter window, a stage that was pinned over the coach would leave no room to see it. */
+@media (width < 46rem) and (height < 28rem) {
+  svg { max-width: 100svh }
+}
+
+/* If there's room, it goes beside the coach, where it can be pinned without covering anything. */
+@media (28rem <= width < 46rem) and (height < 28rem) {
+  .stage { position: sticky; top: 0 }
 }
