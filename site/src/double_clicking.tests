@@ -1,6 +1,6 @@
 // A second click lands on whatever the first has left under the pointer.
-import test_tabs { BrowserTab, css, role }
-import ./helpers { open_lab, readings_of, store_readings }
+import test_tabs { BrowserTab, css, role, wait }
+import ./helpers { first_grains, grain, open_lab, readings_of, store_readings, text_of }
 
 with test_tabs
 
@@ -31,4 +31,44 @@ test "on any of the bench's buttons, a double click leaves the notebook as one c
 
     expect notebooks[0] == notebooks[1]
   }
+}
+
+type Pointer = mouse | finger
+
+// Presses twice at a button's middle, whatever is there by the second press.
+fn press_twice(tab: BrowserTab, target: Str, pointer: Pointer) {
+  if pointer == :mouse { return tab.double_click(target) }
+  tab.hover(target)
+  button = tab.bounding_box(target)
+  tab.tap(target)
+  lab = tab.bounding_box(css(".lab"))
+  tab.finger_down(
+    css(".lab"),
+    button.x + button.width / 2.0 - lab.x,
+    button.y + button.height / 2.0 - lab.y,
+  )
+  tab.finger_up()
+}
+
+fn open_end_of_debrief(tab: BrowserTab) {
+  wait(1s)
+  tab.click(role(:tab, "Debrief"))
+  tab.scroll_by(css(".debrief > header"), 0.0, 9000.0)
+}
+
+test "a double click or tap on Measure again gives step 1 for that row's grain" {
+  set_time_limit(2m)
+  ((width, height), pointer) = (each((1024, 768), (900, 700), (1080, 810)), each(Pointer.all))
+  tab = open_lab()
+  tab.resize(width, height)
+  store_readings(tab, readings_of(first_grains(12)))
+  for number in 1..=12 {
+    open_end_of_debrief(tab)
+    press_twice(tab, "Measure again: grain {number}", pointer)
+    expect text_of(tab, ".grain-name, .coach header .muted, .turn-angle")
+      == "Grain {number} | Step 1 of 4 | 0°"
+  }
+
+  tab.click(grain(47))
+  expect text_of(tab, ".grain-name") == "Grain 47"
 }
