@@ -72,3 +72,64 @@ test "a double click or tap on Measure again gives step 1 for that row's grain" 
   tab.click(grain(47))
   expect text_of(tab, ".grain-name") == "Grain 47"
 }
+
+// The second press is a little off, and slips before it lets go, as a hand's does. It's made at a
+// point of the window, so it lands on whatever is there.
+fn expect_second_press_does_nothing(tab: BrowserTab, target: Str, pointer: Pointer) {
+  tab.hover(target)
+  button = tab.bounding_box(target)
+  if pointer == :mouse { tab.click(target) } else { tab.tap(target) }
+  after_one = tab.screen()
+  (lab, corner) = (css(".lab"), tab.bounding_box(css(".lab")))
+  x = button.x + button.width / 2.0 - corner.x + 3.0
+  y = button.y + button.height / 2.0 - corner.y
+  for slip in [0.0, 12.0] {
+    if pointer == :mouse {
+      tab.point_at(lab, x, y)
+      tab.pointer_down()
+      tab.point_at(lab, x, y + slip)
+      tab.pointer_up()
+    } else {
+      tab.finger_down(lab, x, y)
+      if slip > 0.0 { tab.finger_move(lab, x, y + slip) }
+      tab.finger_up()
+    }
+
+    expect tab.screen() == after_one
+  }
+
+  wait(1s)
+}
+
+// As the window grows, the button comes over the slice and each of the coach's controls in turn.
+test "whatever part of the bench takes the place of Measure again, a second press does nothing" {
+  set_time_limit(3m)
+  (width, pointer) = (each(390, 667, 1024), each(Pointer.all))
+  tab = open_lab()
+  store_readings(tab, readings_of([7]))
+  for height in 200..=1100 by 20 {
+    tab.resize(width, height)
+    open_end_of_debrief(tab)
+    expect_second_press_does_nothing(tab, "Measure again: grain 7", pointer)
+    expect tab.is_visible("Grain 7")
+  }
+}
+
+test "nor does it after the other buttons that bring the slice under the pointer" {
+  set_time_limit(2m)
+  ((width, height), pointer) = (each((390, 800), (667, 375), (1280, 800)), each(Pointer.all))
+  tab = open_lab()
+  tab.resize(width, height)
+  tab.click(role(:tab, "Debrief"))
+  expect_second_press_does_nothing(tab, "Go to the bench", pointer)
+  store_readings(tab, readings_of([7]))
+  for label in ["Keep them", "Erase"] {
+    tab.click("Start over")
+    wait(1s)
+    expect_second_press_does_nothing(tab, label, pointer)
+  }
+
+  tab.scroll_by(css(".lab"), 0.0, -9000.0)
+  tab.scroll_by(css(".lab"), 0.0, tab.bounding_box("Pick one at random").y - 150.0)
+  expect_second_press_does_nothing(tab, "Pick one at random", pointer)
+}
