@@ -4,6 +4,7 @@ import ./archive
 import ./keys
 import ./rules/shelf
 import ./screens { Screen }
+import ./views/clicks { Shield }
 import ./views/coach { Coach }
 import ./views/debrief { Debrief }
 import ./views/guide { Guide }
@@ -49,6 +50,8 @@ view Page() {
         "Your latest readings aren't saved on this device. Download them from the debrief before you leave."
       </div>
     }
-    <dialog.ConfirmDialog/>
+    // The question is asked over the slice, and its buttons' clicks aren't heard out here.
+    <div on.pointerup={clicks.shield(event)}><dialog.ConfirmDialog/></div>
+    <Shield/>
   </div>
 }

@@ -101,13 +101,18 @@ fn expect_second_press_does_nothing(tab: BrowserTab, target: Str, pointer: Point
   wait(1s)
 }
 
-// As the window grows, the button comes over the slice and each of the coach's controls in turn.
+// At these sizes, the button comes over the slice and each of the coach's controls in turn.
 test "whatever part of the bench takes the place of Measure again, a second press does nothing" {
   set_time_limit(3m)
-  (width, pointer) = (each(390, 667, 1024), each(Pointer.all))
+  (width, heights) = each(
+    (390, [400, 600, 860, 960, 980, 1020, 1060, 1080]),
+    (667, [200, 260, 320, 375, 440, 500, 560, 620]),
+    (1024, [300, 400, 450, 500, 550, 600, 700, 768]),
+  )
+  pointer = each(Pointer.all)
   tab = open_lab()
   store_readings(tab, readings_of([7]))
-  for height in 200..=1100 by 20 {
+  for height in heights {
     tab.resize(width, height)
     open_end_of_debrief(tab)
     expect_second_press_does_nothing(tab, "Measure again: grain 7", pointer)

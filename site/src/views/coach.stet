@@ -37,7 +37,12 @@ view Exploring() {
   <DialControl dial={:tilt}/>
   <button
     disabled={lab.unmeasured.is_empty()}
-    on.click={if is_single(event) { lab.pick_at_random() }}
+    on.click={
+      if is_single(event) {
+        clicks.shield(event)
+        lab.pick_at_random()
+      }
+    }
   >
     <Icon name={icons.dices}/>"Pick one at random"
   </button>

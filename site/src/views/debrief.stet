@@ -4,6 +4,7 @@ import ../rules/marking { Mark }
 import ../screens
 import ../rules/sampling
 import ./choice { Choice }
+import ./clicks
 import ./fabric { Fabric }
 import ./fabric_table { FabricTable }
 import ./findings
@@ -18,7 +19,15 @@ pub view Debrief() {
       <div class="empty">
         <h2>"Nothing to mark yet"</h2>
         <p>"Measure some grains first. This is where you'll see their true axes."</p>
-        <button class="primary" on.click={screens.open(:bench)}>"Go to the bench"</button>
+        <button
+          class="primary"
+          on.click={
+            clicks.shield(event)
+            screens.open(:bench)
+          }
+        >
+          "Go to the bench"
+        </button>
       </div>
       <FabricTable/>
     } else {

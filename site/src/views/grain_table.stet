@@ -8,6 +8,7 @@ import ../rules/marking { Mark, Verdict }
 import ../rules/miss
 import ../rules/slice { GrainNumber }
 import ../screens
+import ./clicks
 import ./findings
 
 data Row {
@@ -50,7 +51,8 @@ fn download(rows: [Row]) {
   Files.download(File([text], "ice-fabric.csv"))
 }
 
-fn measure_again(grain: GrainNumber) {
+fn measure_again(grain: GrainNumber, click: PointerEvent) {
+  clicks.shield(click)
   lab.pick(grain)
   screens.open(:bench)
 }
@@ -103,7 +105,7 @@ view Cell(row: Row, field: Str) {
     else => <button
       class="ghost small"
       aria-label="Measure again: grain {row.grain}"
-      on.click={measure_again(row.grain)}
+      on.click={measure_again(row.grain, event)}
     >
       "Measure again"
     </button>
