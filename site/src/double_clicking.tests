@@ -1,6 +1,6 @@
 // A second click lands on whatever the first has left under the pointer.
 import test_tabs { BrowserTab, css, role, wait }
-import ./helpers { first_grains, grain, open_lab, readings_of, store_readings, text_of }
+import ./helpers { first_grains, grain, open_lab, readings_of, set, store_readings, text_of }
 
 with test_tabs
 
@@ -137,4 +137,18 @@ test "nor does it after the other buttons that bring the slice under the pointer
   tab.scroll_by(css(".lab"), 0.0, -9000.0)
   tab.scroll_by(css(".lab"), 0.0, tab.bounding_box("Pick one at random").y - 150.0)
   expect_second_press_does_nothing(tab, "Pick one at random", pointer)
+}
+
+// Picking a grain levels the stage, which slides another grain under the pointer.
+test "a double click on a tilted slice picks the grain that was clicked first" {
+  tab = open_lab()
+  set(tab, "Tilt", 45)
+  tab.hover(grain(73))
+  for _ in 0..2 {
+    tab.pointer_down()
+    tab.pointer_up()
+    wait(300ms)
+  }
+
+  expect text_of(tab, ".grain-name") == "Grain 73"
 }
