@@ -140,7 +140,7 @@ The page tests also cover dragging and touch, the keys, saving, two tabs at once
 - The weighting switch shows even before there are five grains.
 - The debrief can be opened at any time, and a grain can be measured again afterward. After one reading it plots all 90 true axes. It's practice, and not an exam.
 - In a window under 736 pixels wide, the stage is pinned over the coach during a measurement, as on an upright phone. If it's also under 448 high, the stage is pinned beside the coach instead, and if it's under 448 both ways, the stage scrolls with the page.
-- After a click or tap on "Measure again", "Go to the bench" or "Pick one at random", or on an answer to "Erase?", that spot takes no other press for half a second.
+- After a click or tap on "Measure again", "Go to the bench" or "Pick one at random", on an answer to "Erase?", or on a grain of a tilted slice, that spot takes no other press for half a second.
 - Tabs share one choice of slice, so choosing a slice in one drops a measurement that's under way in another.
 - Two tabs that save in the same instant may lose a reading, since the browser's storage has no lock. In Chromium that happened in the same millisecond, and never at 5 ms apart.
 - No true axis leans by more than 85°, since the tilt test can hardly light a flatter one.

@@ -4,7 +4,7 @@
 // would take off two readings.
 pub fn is_single(event: PointerEvent) -> Bool { event.click_count <= 1 }
 
-// The click that has just brought the bench under the pointer.
+// A click that has just brought a part of the bench under the pointer.
 var shielded: PointerEvent? = none
 
 // The slice and the sliders act on a press, which has no count of clicks. So the spot is covered

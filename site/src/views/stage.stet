@@ -5,6 +5,7 @@ import ../rules/optics
 import ../rules/reading
 import ../rules/slice { Grain, GrainNumber }
 import ../rules/vector
+import ./clicks
 import ./drawing
 import ./grip { Grip }
 
@@ -39,7 +40,11 @@ pub view Stage() {
     hold = @held else return
     if hold.pointer != event.id { return }
     @held = none
-    if not hold.is_dragging and hold.grain is some(grain) { lab.tap(grain) }
+    if not hold.is_dragging and hold.grain is some(grain) {
+      // Picking a grain levels a tilted stage, which slides another under the pointer.
+      if lab.bench.step == :exploring and lab.bench.tilt != 0 { clicks.shield(event) }
+      lab.tap(grain)
+    }
   }
 
   <div class="stage {lab.bench.step.name}">
