@@ -3,7 +3,7 @@
 //   grain 19: 313°, 84°   grain 25: 70°, 80°    grain 27: 194°, 8°    grain 36: 1°, 51°
 //   grain 47: 57°, 59°
 import test_tabs { BrowserTab, css, role }
-import ./helpers { measure, open_lab, open_with, reading_at, text_of }
+import ./helpers { answer, finish, measure, open_lab, open_with, reading_at, set, text_of }
 import ./rules/axis { Axis }
 import ./rules/core { Core }
 import ./rules/reading { Reading }
@@ -132,4 +132,34 @@ test "a tilt that goes past flat or past upright isn't blamed on the turn, from 
   tab.click("See the debrief")
   expect row(tab, grain) == expected
   expect said(tab) == tilt_was_out("grain {grain}")
+}
+
+test "bearings that are over 90° apart count through upright if the leans add up to 90° or less" {
+  (grain, recorded, figures, sentence) = each(
+    (27, Axis(17, 8), "Bearing out by 3°, lean by 16°", turn_was_out("grain 27")),
+    (27, Axis(16, 8), "Bearing out by 2°, lean by 16°", tilt_was_out("grain 27")),
+    (47, Axis(177, 31), "Bearing out by 60°, lean by 90°", turn_was_out("grain 47")),
+    (47, Axis(177, 32), "Bearing out by 120°, lean by 27°", turn_was_out("grain 47")),
+    (47, Axis(247, 59), "Bearing out by 10°, lean by 62°", turn_was_out("grain 47")),
+  )
+
+  tab = debrief_of(:young, [reading_at(grain, recorded)])
+  expect (text_of(tab, ".out-by"), said(tab)) == (figures, sentence)
+}
+
+// Grain 41 of the flowing ice is truly at 9°, 5°.
+test "on a true lean of 5°, a turn that reads 0 isn't blamed, and one that reads 1 is" {
+  (turn, level, figures, sentence) = each(
+    (84, "Dark · 0", "Bearing out by 3°, lean by 7°", tilt_was_out("grain 41")),
+    (85, "Dark · 1", "Bearing out by 4°, lean by 7°", turn_was_out("grain 41")),
+  )
+
+  tab = open_with(:flowing, [])
+  tab.click(helpers.grain(41))
+  set(tab, "Turn", turn)
+  expect text_of(tab, ".level") == level
+  for label in ["It's dark", "It stays dark"] { answer(tab, label) }
+  finish(tab, -12, "It's black")
+  tab.click("See the debrief")
+  expect (text_of(tab, ".out-by"), said(tab)) == (figures, sentence)
 }
