@@ -28,6 +28,14 @@ fn split(recorded: Axis, truth: Axis, error: Lean) -> Miss {
     result.bearing == short_way and result.lean == (recorded.lean - truth.lean).abs()
   }
 
+  spec both_leans = recorded.lean + truth.lean
+  claim if has_bearing and short_way > 90 and both_leans <= 90 {
+    result.bearing == 180 - short_way and result.lean == both_leans
+  }
+
+  // No two axes are further apart than this.
+  claim 0 <= result.lean <= 90
+
   if min(recorded.lean, truth.lean) < least_lean_with_direction {
     return Miss { bearing: none, lean: error }
   }
@@ -66,7 +74,8 @@ pub proof fn named_as_its_figures_say(marks: [Mark], mark: Mark) {
   spec for_tilt = put_down_to(marks, :tilt).has(mark)
   claim (for_turn or for_tilt) == (marks.has(mark) and mark.verdict == :off_target)
   claim not (for_turn and for_tilt)
-  claim for_turn == (marks.has(mark) and of(mark)?.bearing is some(degrees) and degrees >= 3)
+  spec least = if mark.grain.axis.lean == 5 { 4 } else { 3 }
+  claim for_turn == (marks.has(mark) and of(mark)?.bearing is some(degrees) and degrees >= least)
 }
 
 // Nobody is told that a good turn was out, wherever their tilt took the axis. Nor is a poor one
@@ -75,7 +84,8 @@ pub proof fn only_a_poor_turn_is_blamed(mark: Mark) {
   // How far round from the left-to-right line the true axis was, with the stage at that turn.
   spec askew = (mark.grain.axis.bearing + mark.reading.turn - 90).floor_mod(180)
   spec has_bearing = mark.reading.axis().lean >= 5 and mark.grain.axis.lean >= 5
+  spec least = if mark.grain.axis.lean == 5 { 4 } else { 3 }
   claim if of(mark) is some(found) {
-    (found.cause() == :turn) == (has_bearing and 3 <= askew <= 177)
+    (found.cause() == :turn) == (has_bearing and least <= askew <= 180 - least)
   }
 }

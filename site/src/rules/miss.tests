@@ -53,19 +53,16 @@ test "the two figures account for the error, for every two leans and every gap i
 }
 
 // Here it's the meter that says whether the turn was right, and not the angles that split goes by.
-// At a lean of 5°, the meter still reads 0 with the turn 3° out, which is enough to be named.
-test "a turn that reads 0 in the right direction is only named at 3° out, on a lean of 5°" {
+test "a turn that reads 0 in the right direction is never named" {
   for lean in 5..=flattest_lean {
     truth = Axis(lean * 4, lean)
     for turn in 0..360 {
       if optics.level(truth, Pose { turn: F64(turn) }) > 0 { continue }
       if optics.level(truth, Pose { turn: F64(turn), tilt: 45.0 }) > optics.dark_level { continue }
-      is_hidden_from_meter = lean == 5 and (truth.bearing + turn - 90).floor_mod(180) is 3 | 177
       for tilt in -max_tilt..=max_tilt {
         for stance in Stance.all {
           recorded = Reading { grain: 1, turn, tilt, stance }.axis()
-          is_turn_named = between(recorded, truth).cause() == :turn
-          expect is_turn_named == (is_hidden_from_meter and recorded.lean >= 5)
+          expect between(recorded, truth).cause() == :tilt
         }
       }
     }

@@ -1,6 +1,8 @@
 import random
 import ../rules/bench { Answer, Bench }
-import ../rules/reading { Reading }
+import ../rules/core { flattest_lean }
+import ../rules/pose { Pose }
+import ../rules/reading { Reading, Stance }
 import ../rules/slice { Grain, Slice }
 
 // Goes through the four steps, and gives what the debrief says and whether the last answer was
@@ -30,6 +32,34 @@ test "a student is blamed for the last step only if their answer went against th
       if said.contains("you were right that it shone") { expect was_true and answer == :flat }
     }
   }
+}
+
+// Step 2's answer may add a quarter turn, and any tilt and last answer may follow.
+test "a student who left step 1 with the meter at 0 is never told to turn until it reads 0" {
+  first_slices = List.filled_by(10, i => i + 1)
+  grains = Core.all.flat_map(core => first_slices.flat_map(number => Slice(core, number).grains))
+  for lean in 0..=flattest_lean {
+    grain = grains.first_where(it => it.axis.lean == lean) else panic("no grain leans by {lean}°")
+    for left_at in 0..360 {
+      if optics.level(grain.axis, Pose { turn: F64(left_at) }) > 0 { continue }
+      var marks = List<Mark>()
+      for turn in [left_at, (left_at + 90) % 360] {
+        for tilt in -45..=45 {
+          for stance in Stance.all {
+            marks.push(mark_of(grain, Reading { grain: grain.number, turn, tilt, stance }))
+          }
+        }
+      }
+
+      said = Verdict.all.filter_map(verdict => explanation(marks, verdict)).join(" ")
+      expect not said.contains("step 1") and not said.contains("reads 0")
+    }
+  }
+}
+
+fn mark_of(grain: Grain, reading: Reading) -> Mark {
+  error = reading.axis().angle_to(grain.axis)
+  Mark { grain, reading, tries: 1, error, verdict: marking.judge(reading, grain.axis) }
 }
 
 test "a wrong last answer and a true one, in one notebook, each get their own sentence" {
