@@ -7,10 +7,6 @@ A pretend slice of polar ice between crossed polarizing filters. Turn and tilt i
     stet prove
     stet release        # writes the site to site/dist
 
-## An open question
-
-What should a grain's row say when the turn was right, but the tilt took the axis past upright? Grain 27 is truly 194°, 8°, and tilting it the wrong way records 14°, 8°. Taken word for word, that's "Bearing out by 180°, lean by 0°", and a student who left step 1 with the meter at 0 would be told that their turn was out. So where the bearings are within 2° of opposite, the page counts the lean through upright. It says "Bearing out by 0°, lean by 16°", and names step 3. Should it do so for every bearing that's more than 90° out? For now 17°, 8° is "Bearing out by 177°, lean by 0°", which names step 1 either way.
-
 ## Using it
 
 Drag the slice round, click a grain, and follow the coach:
@@ -43,10 +39,11 @@ There are three cores, each with 999 slices. The same core and number give every
 Under each "Off target" verdict, and no other, the debrief's table splits the error in two, as in "Bearing out by 6°, lean by 9°".
 
 - **The figures** are how far the recorded bearing is from the true one, the short way round, and how far the lean is. If either axis leans by 4° or less, the whole error is given as the lean's, as in "Lean out by 8°".
-- **They go by the nearer end** of the recorded axis, as the error does, since opposite ends are the same answer. So 133°, 88°, against a true 313°, 84°, is "Bearing out by 0°, lean by 8°". For a tilt that goes past upright, see the open question.
-- **The step** is step 1, the turn, if the bearing is out by 3° or more, even if the lean is further out. Otherwise it's step 3, the tilt. The debrief has a sentence for each step that has grains, with step 1 first.
+- **They go by the nearer end** of the recorded axis, as the error does, since opposite ends are the same answer. So 133°, 88°, against a true 313°, 84°, is "Bearing out by 0°, lean by 8°".
+- **They count through upright** where the bearings are over 90° apart and the two leans add up to 90° or less. The bearing is then out by 180° less the gap, and the lean by the sum. So 17°, 8°, against a true 194°, 8°, is "Bearing out by 3°, lean by 16°". No lean is said to be out by over 90°.
+- **The step** is step 1, the turn, if the bearing is out by 3° or more, even if the lean is further out. On a true lean of exactly 5°, that's 4° or more, since the meter still reads 0 at 3°. Otherwise it's step 3, the tilt. The debrief has a sentence for each step that has grains, with step 1 first.
 
-Where both steps were out, only one is named. On a true lean of exactly 5°, the meter still reads 0 with the turn 3° out, so step 1 can be named for a student who did leave it at 0.
+Where both steps were out, only one is named.
 
 ## The fabric
 
@@ -104,10 +101,12 @@ The proofs are about the rules in site/src/rules, apart from one about Start ove
 - Only tested: the areas, the average leans, the debrief's wording, and the finding about any other choice of grains. That's a rank-sum test. It calls about one fair pick in twenty a preference for large grains, and as many a preference for small ones. Grains from the middle third alone are never called a preference.
 
 **Each off-target grain is put down to exactly one of the two steps, in agreement with its figures.**
-- Proved: a grain has figures, and is named for a step, just when it's off target. It's never named for both, and it's named for step 1 just when its figure for the bearing is 3° or more.
-- Proved: a turn within 2° of right, by either end of the axis, is never blamed. An off-target grain whose turn was further out is always put down to step 1, unless its true or its recorded axis leans by 4° or less. Then step 3 is named, however poor the turn was.
-- Proved of the rule that splits an error: if either axis leans by 4° or less, the one figure is the whole error. Otherwise, for bearings up to 90° apart, the figures are the gaps in bearing and in lean.
-- Only tested: that this rule is given the row's own axes and error. The figures for bearings that are over 90° apart, as they are past flat or past upright. That the two figures account for the error, and that a turn which reads 0 in the right direction isn't blamed, but for the limit above. The table's line and the two sentences.
+- Proved: a grain has figures, and is named for a step, just when it's off target. It's never named for both, and it's named for step 1 just when its figure for the bearing is 3° or more, or 4° or more on a true lean of 5°.
+- Proved: a turn within 2° of right, by either end of the axis, is never blamed, and nor is one within 3° on a true lean of 5°. An off-target grain whose turn was further out is always put down to step 1, unless its true or its recorded axis leans by 4° or less. Then step 3 is named, however poor the turn was.
+- Proved of the rule that splits an error: if either axis leans by 4° or less, the one figure is the whole error. Otherwise, for bearings up to 90° apart, the figures are the gaps in bearing and in lean. For bearings that are further apart, they count through upright if the leans add up to 90° or less. No lean is out by over 90°.
+- Only tested: that this rule is given the row's own axes and error. The figures for bearings that are over 90° apart, where the leans add up to more than 90°. That the two figures account for the error. The table's line and the two sentences.
+
+**A student who left step 1 with the meter at 0 is never told to turn until it reads 0.** That's only tested, on a grain of each lean, from every turn that reads 0, with every answer and tilt that can follow.
 
 **The student's fabric comes from their latest recorded axes, and the grains' areas, alone.** It gives away no true axis, and the order of measuring, repeats and which end was followed make no difference.
 - Proved: two notebooks that have the same latest axis for each grain give the same fabric, on any two slices whose grains have the same areas. By count, the areas needn't match.

@@ -47,11 +47,11 @@ test "every value and button is whole on a phone, a tablet and a laptop" {
 
 // Grain 7 is truly at 304°, 53°, which gives its line the most digits.
 test "the line under an off-target verdict is whole, and below the verdict" {
-  tab = open_with(:young, [reading_at(7, Axis(144, 12))])
+  tab = open_with(:young, [reading_at(7, Axis(184, 38))])
   tab.click(role(:tab, "Debrief"))
   for width in [320, 390, 768, 800, 1024, 1280] {
     expect_whole(tab, width)
-    expect tab.is_visible("Bearing out by 160°, lean by 41°")
+    expect tab.is_visible("Bearing out by 120°, lean by 15°")
     (verdict, line) = (tab.bounding_box(css(".verdict")), tab.bounding_box(css(".out-by")))
     cell = tab.bounding_box(css("td:has(.out-by)"))
     expect verdict.y + verdict.height <= line.y and line.y + line.height <= cell.y + cell.height

@@ -2,8 +2,11 @@
 import ./axis { Axis, Lean }
 import ./marking { Mark, least_lean_with_direction }
 
-// A bearing that's out by this many degrees is put down to the turn.
-const least_poor_turn = 3
+// A bearing that's out by this many degrees is put down to the turn. On the steepest axis that has
+// a bearing, the meter still reads 0 with the turn 3° out.
+fn least_poor_turn(truth: Axis) -> Int {
+  if truth.lean == least_lean_with_direction { 4 } else { 3 }
+}
 
 // How many degrees each is out by. There's no bearing if either axis is nearly upright.
 pub data Miss { bearing: Int?, lean: Int }
@@ -44,27 +47,28 @@ fn split(recorded: Axis, truth: Axis, error: Lean) -> Miss {
   apart = min(clockwise, 360 - clockwise)
   from_opposite = 180 - apart
 
-  // Opposite ends are one answer, so the figures go by the nearer end, as the error does.
-  if apart > 90 and recorded.is_across_rim_from(truth) {
-    return Miss { bearing: from_opposite, lean: 180 - recorded.lean - truth.lean }
-  }
+  // A tilt that goes past upright reverses the bearing.
+  leans = recorded.lean + truth.lean
+  if apart > 90 and leans <= 90 { return Miss { bearing: from_opposite, lean: leans } }
 
-  // A tilt that goes past upright reverses the bearing, though the turn was right.
-  if from_opposite < least_poor_turn {
-    return Miss { bearing: from_opposite, lean: recorded.lean + truth.lean }
+  // Opposite ends are one answer, so the figures go by the nearer end, as the error does. After a
+  // good turn, that can only be the end across the rim.
+  was_good_turn = from_opposite < least_poor_turn(truth)
+  if apart > 90 and (was_good_turn or recorded.is_across_rim_from(truth)) {
+    return Miss { bearing: from_opposite, lean: 180 - leans }
   }
 
   Miss { bearing: apart, lean: (recorded.lean - truth.lean).abs() }
 }
 
 // A poor turn spoils the later steps, so it's named even if the lean is further out.
-pub fn Miss.cause(self) -> Cause {
-  if @bearing is some(degrees) and degrees >= least_poor_turn { :turn } else { :tilt }
+pub fn Miss.cause(self, truth: Axis) -> Cause {
+  if @bearing is some(degrees) and degrees >= least_poor_turn(truth) { :turn } else { :tilt }
 }
 
 // The grains that the debrief names for one of the two steps.
 pub fn put_down_to(marks: [Mark], cause: Cause) -> List<Mark> {
-  marks.filter(mark => of(mark)?.cause() == cause)
+  marks.filter(mark => of(mark)?.cause(mark.grain.axis) == cause)
 }
 
 // An off-target grain is named for exactly one step, the one that its figures call for, and no
@@ -86,6 +90,6 @@ pub proof fn only_a_poor_turn_is_blamed(mark: Mark) {
   spec has_bearing = mark.reading.axis().lean >= 5 and mark.grain.axis.lean >= 5
   spec least = if mark.grain.axis.lean == 5 { 4 } else { 3 }
   claim if of(mark) is some(found) {
-    (found.cause() == :turn) == (has_bearing and least <= askew <= 180 - least)
+    (found.cause(mark.grain.axis) == :turn) == (has_bearing and least <= askew <= 180 - least)
   }
 }

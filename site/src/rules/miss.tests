@@ -7,7 +7,7 @@ fn between(recorded: Axis, truth: Axis) -> Miss { split(recorded, truth, recorde
 
 fn outcome(recorded: Axis, truth: Axis) -> (Int?, Int, Cause) {
   found = between(recorded, truth)
-  (found.bearing, found.lean, found.cause())
+  (found.bearing, found.lean, found.cause(truth))
 }
 
 test "a bearing is put down to the turn from 3° on, the short way round, however far out the lean is" {
@@ -15,7 +15,15 @@ test "a bearing is put down to the turn from 3° on, the short way round, howeve
   expect outcome(Axis(301, 61), Axis(304, 53)) == (3, 8, :turn)
   expect outcome(Axis(352, 51), Axis(1, 51)) == (9, 0, :turn)
   expect outcome(Axis(1, 20), Axis(359, 51)) == (2, 31, :tilt)
-  expect outcome(Axis(120, 30), Axis(0, 28)) == (120, 2, :turn)
+  expect outcome(Axis(120, 50), Axis(0, 48)) == (120, 2, :turn)
+}
+
+test "on a true lean of 5° alone, it's put down to the turn from 4° on" {
+  expect outcome(Axis(103, 12), Axis(100, 5)) == (3, 7, :tilt)
+  expect outcome(Axis(104, 12), Axis(100, 5)) == (4, 7, :turn)
+  expect outcome(Axis(283, 12), Axis(100, 5)) == (3, 17, :tilt)
+  expect outcome(Axis(103, 12), Axis(100, 6)) == (3, 6, :turn)
+  expect outcome(Axis(103, 5), Axis(100, 12)) == (3, 7, :turn)
 }
 
 test "the whole error is the lean's just when either axis leans by 4° or less" {
@@ -31,10 +39,13 @@ test "an axis that's flat, or past flat, goes by its nearer end" {
   expect outcome(Axis(140, 88), Axis(313, 84)) == (7, 8, :turn)
 }
 
-test "the lean is counted through upright just where the turn was right" {
+test "the lean is counted through upright where the bearings are over 90° apart" {
   expect outcome(Axis(14, 8), Axis(194, 8)) == (0, 16, :tilt)
   expect outcome(Axis(16, 8), Axis(194, 8)) == (2, 16, :tilt)
-  expect outcome(Axis(17, 8), Axis(194, 8)) == (177, 0, :turn)
+  expect outcome(Axis(17, 8), Axis(194, 8)) == (3, 16, :turn)
+  expect outcome(Axis(120, 30), Axis(0, 28)) == (60, 58, :turn)
+  expect outcome(Axis(91, 30), Axis(0, 28)) == (89, 58, :turn)
+  expect outcome(Axis(90, 30), Axis(0, 28)) == (90, 2, :turn)
 }
 
 // Going round by the bearing and then over by the lean has to cover the error. Each is rounded.
@@ -46,7 +57,25 @@ test "the two figures account for the error, for every two leans and every gap i
         recorded = Axis(bearing, lean)
         (found, error) = (between(recorded, truth), recorded.angle_to(truth))
         round = found.bearing else panic("there's no bearing")
-        expect 0 <= found.lean <= error <= found.lean + round
+        expect 0 <= found.lean and error <= found.lean + round
+        (apart, leans) = (180 - ((recorded.bearing - 200).abs() - 180).abs(), lean + true_lean)
+
+        // After a poor turn, the way through upright is longer than the shortest.
+        if 90 < apart < 178 and leans <= 90 {
+          expect error <= found.lean
+        } else {
+          expect found.lean <= error
+        }
+
+        if apart > 90 and leans > 90 {
+          is_across = recorded.is_across_rim_from(truth)
+          expect (round, found.lean)
+            == if is_across {
+              (180 - apart, 180 - leans)
+            } else {
+              (apart, (lean - true_lean).abs())
+            }
+        }
       }
     }
   }
@@ -62,7 +91,7 @@ test "a turn that reads 0 in the right direction is never named" {
       for tilt in -max_tilt..=max_tilt {
         for stance in Stance.all {
           recorded = Reading { grain: 1, turn, tilt, stance }.axis()
-          expect between(recorded, truth).cause() == :tilt
+          expect between(recorded, truth).cause(truth) == :tilt
         }
       }
     }
