@@ -126,7 +126,11 @@ The proofs are about the rules in site/src/rules, apart from one about Start ove
 - Only tried by hand: that a yes erases nothing if another tab changed the slice while the question was open.
 - Only tested: that a saved reading which can't be read costs no other reading, of its own slice or of another, and that the student is told. That an earlier version's notebooks are kept. That nothing is saved where a crash could lose it, though a real crash has only been tried by hand. The browser's storage itself.
 
-The page tests also cover dragging and touch, the keys, saving, two tabs at once and a phone's screen. They check that the debrief's table of grains is whole, with no scrolling sideways, at widths from 320 to 1600 pixels, and its table of fabrics from 320 to 1280. Their rows become cards where the columns wouldn't fit.
+**A reading is taken off only when the student asks, and is never left unsaved without the page saying so.** Apart from Start over's question, that's only tested.
+- That after any of the bench's keys, in any step, Enter and Space press none of the plot's buttons.
+- That the warning shows whenever the notebook differs from what's stored, over drawn moves in two tabs, with storage that fills and is freed. That it's in sight on every screen.
+
+The page tests also cover dragging and touch, the keys, double clicks and taps, saving, two tabs at once and a phone's screen. They bring each part of the coach into sight at 35 sizes of window, from 320 × 200 up. They check that the debrief's table of grains is whole, with no scrolling sideways, at widths from 320 to 1600 pixels, and its table of fabrics from 320 to 1280. Their rows become cards where the columns wouldn't fit.
 
 ## Choices and limits
 
