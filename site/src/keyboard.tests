@@ -79,10 +79,13 @@ fn after_undoing_grain_6() -> BrowserTab {
 }
 
 test "after a click on Undo and a key that picks a grain, Enter and Space take off nothing more" {
-  tab = after_undoing_grain_6()
-  for key in [each("n", "p", "r"), "enter", "space"] { tab.press(key) }
+  (pick, tab) = (each("n", "p", "r"), after_undoing_grain_6())
+  for key in [pick, "enter", "space"] { tab.press(key) }
   expect text_of(tab, ".count") == "2 grains"
   expect tab.is_visible("Step 1 of 4")
+  if pick != "r" {
+    expect text_of(tab, ".grain-name") == if pick == "n" { "Grain 6" } else { "Grain 4" }
+  }
 }
 
 test "Undo still works for someone who tabs on to it" {
