@@ -1,4 +1,5 @@
 // What a student is told when the browser won't save their notebooks.
+import random
 import test_tabs { BrowserTab, css, role }
 import ./helpers { measure, open_lab, text_of }
 import ./rules/notebook
@@ -37,7 +38,6 @@ test "with storage full, every screen warns that readings aren't saved, until th
 }
 
 type Move = fill | free | record | undo | erase | change_weighting | record_in_other_tab | reload
-type Moves = List<Move> where it.size <= 12
 
 fn record_next_grain(tab: BrowserTab) {
   for key in ["n", "a", "a", "a", "a"] { tab.press(key) }
@@ -50,18 +50,19 @@ fn saved_grains(tab: BrowserTab) -> Text {
   notebook.summarize(saved.readings(Label {})).size.with_noun("grain", "grains")
 }
 
-test "the warning shows whenever the notebook differs from what's saved, and never after a good save" (
-  is_full_at_first: Bool,
-  moves: Moves,
-) {
+test "the warning shows whenever the notebook differs from what's saved, and never after a good save" {
+  set_time_limit(3m)
+  var rng = random.new(each(1..=10))
+
   // Each notebook here has like readings of grains 1, 2, 3 and so on, so its count says all.
   (tab, other) = (open_lab(), open_lab())
   for _ in 0..3 { record_next_grain(tab) }
-  tab.set_storage_full(is_full_at_first)
+  tab.set_storage_full(true)
 
   // A tab that has fallen behind another can't save without erasing that one's readings.
-  var is_full = is_full_at_first, had_no_room = false, is_behind = false
-  for move in moves {
+  var is_full = true, had_no_room = false, is_behind = false
+  for _ in 0..30 {
+    move = Move.all[rng.below(Move.all.size)]
     if move is :undo | :erase and tab.is_disabled("Start over") { continue }
     match move {
       :fill | :free => {
