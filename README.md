@@ -146,6 +146,7 @@ The page tests also cover dragging and touch, the keys, double clicks and taps, 
 - After a click or tap on "Measure again", "Go to the bench" or "Pick one at random", on an answer to "Erase?", or on a grain of a tilted slice, that spot takes no other press for half a second.
 - Tabs share one choice of slice, so choosing a slice in one drops a measurement that's under way in another.
 - Two tabs that save in the same instant may lose a reading, since the browser's storage has no lock. In Chromium that happened in the same millisecond, and never at 5 ms apart.
+- If another tab saves while this one has unsaved readings, this one can't save again until it's reloaded, since it would erase the other's. Its warning stays, and the download, which has the slice on show, is the way to keep them.
 - No true axis leans by more than 85°, since the tilt test can hardly light a flatter one.
 - Light isn't bent at the ice's surface, so readings need no correction. The plot is an equal-area net of the upper hemisphere.
 - The slice is cut again from its number on each visit. So a change to how slices are cut would leave saved readings marked against other axes, and tests guard against that. Don't write their lists or checksums again to make them pass.
