@@ -147,6 +147,11 @@ The page tests also cover dragging and touch, the keys, double clicks and taps, 
 - Tabs share one choice of slice, so choosing a slice in one drops a measurement that's under way in another.
 - Two tabs that save in the same instant may lose a reading, since the browser's storage has no lock. In Chromium that happened in the same millisecond, and never at 5 ms apart.
 - If another tab saves while this one has unsaved readings, this one can't save again until it's reloaded, since it would erase the other's. Its warning stays, and the download, which has the slice on show, is the way to keep them.
+- A click on Undo, just after typing a slice number, undoes on the new slice. The one click both changes the slice and takes off that slice's last reading, and there's no redo.
+- A printed debrief can be unreadable. With background graphics on, its headings and its tables' figures are black on dark blue. With them off, the three bars and the keys' colors are lost.
+- The Core menu keeps the keys while it has the focus. N then picks no grain, and → or D changes the core.
+- Very uneven bars can be called no habit, since the finding goes by the average rank. The seven largest grains with the five smallest give bars of 5, 0 and 7, and no preference.
+- The tutor's help goes uncounted if the grain is picked again, though the stage stays at the tutor's turn.
 - No true axis leans by more than 85°, since the tilt test can hardly light a flatter one.
 - Light isn't bent at the ice's surface, so readings need no correction. The plot is an equal-area net of the upper hemisphere.
 - The slice is cut again from its number on each visit. So a change to how slices are cut would leave saved readings marked against other axes, and tests guard against that. Don't write their lists or checksums again to make them pass.
