@@ -1,7 +1,5 @@
-import test_tabs { css, role, open_blank_tab, open_tab, wait }
-import ./helpers {
-  black, fill_of, grain, open_lab, readings_of, store_readings, set, eyepiece, text_of,
-}
+import test_tabs { css, role, open_blank_tab, wait }
+import ./helpers { black, careless, eyepiece, fill_of, grain, open_lab, open_with, set, text_of }
 
 with test_tabs
 
@@ -92,9 +90,8 @@ test "the guide has a picture of each pattern, with the marks that its words nam
 }
 
 test "every screen fits a phone, where the stage stays in sight of the coach's buttons" {
-  tab = open_lab()
+  tab = open_with(:young, careless([1]))
   tab.resize(360, 740)
-  store_readings(tab, readings_of([1]))
   for screen in ["Debrief", "How it works", "Bench"] {
     tab.click(role(:tab, screen))
     expect not tab.overflows_horizontally(css("html"))
@@ -107,8 +104,7 @@ test "every screen fits a phone, where the stage stays in sight of the coach's b
 
 test "clicking and typing at random breaks nothing" {
   set_time_limit(2m)
-  tab = open_lab()
-  store_readings(tab, readings_of([3, 47, 3]))
+  tab = open_with(:young, careless([3, 47, 3]))
   tab.run_random_steps(80)
 }
 
@@ -123,8 +119,7 @@ test "a grain's light follows the stage as it's drawn, and doesn't run ahead to 
 }
 
 test "a measured grain's dot is on that grain, even a tiny one at the rim" {
-  tab = open_lab()
-  store_readings(tab, readings_of([88]))
+  tab = open_with(:young, careless([88]))
   set(tab, "Turn", 100)
   (dot, shape) = (tab.bounding_box(css(".measured")), tab.bounding_box(grain(88)))
   expect shape.x < dot.x + dot.width / 2.0 < shape.x + shape.width

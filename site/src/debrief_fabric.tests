@@ -1,10 +1,9 @@
 // The debrief's three fabrics, and what it says moved the student's.
-import test_tabs { BrowserTab, css, role, wait }
+import test_tabs { BrowserTab, css, wait }
 import ./helpers {
-  choose_slice, exactly, first_grains, open_lab, open_with, quarter_turns_out, readings_of, text_of,
+  careless, debrief_of, exactly, first_grains, open_with, quarter_turns_out, text_of,
 }
 import ./rules/core { Core }
-import ./rules/reading { Reading }
 
 with test_tabs
 
@@ -13,12 +12,6 @@ const more_grains = "More grains, picked at random, would help most."
 const by_chance = "Young ice has no real pattern, but by chance a few slices show a faint one."
 const flowing_dozen = "0.54, 0.44, 0.02 | Girdle | Pole: bearing 307°, lean 89°"
 const flowing_slice = "The whole slice | 0.52, 0.45, 0.03 | Girdle | Pole: bearing 311°, lean 89°"
-
-fn debrief_of(core: Core, readings: List<Reading>) -> BrowserTab {
-  tab = open_with(core, readings)
-  tab.click(role(:tab, "Debrief"))
-  tab
-}
 
 fn row(tab: BrowserTab, number: Int) -> Text {
   text_of(tab, ".fabric-table tbody tr:nth-child({number}) td")
@@ -90,12 +83,7 @@ test "the bench's weighting holds in the debrief, and changes no other card, nor
 
 // The readings are all of one axis, so the student's own row is always a cluster.
 fn young_debrief(number: Int, grains: Size) -> BrowserTab {
-  tab = open_lab()
-  choose_slice(tab, "{number}")
-  notebook = "\"young/{number}\": {readings_of(first_grains(grains))}"
-  tab.store(:unsent, "notebooks", `{"notebooks": {` + notebook + "}}")
-  tab.click(role(:tab, "Debrief"))
-  tab
+  debrief_of(:young, careless(first_grains(grains)), number: number)
 }
 
 test "a young slice that shows a pattern by count is said to do so by chance, under the rows" {

@@ -1,42 +1,34 @@
-import test_tabs { BrowserTab, css, role }
+import test_tabs { css }
 import ./helpers {
-  answer, choose_core, measure, open_lab, open_with, place_of, reading_at, readings_of, set,
-  start_tilt_test, store_readings, text_of,
+  answer, careless, choose_core, debrief_of, first_grains, measure, open_lab, open_with, place_of,
+  reading_at, set, start_tilt_test, store_readings, text_of,
 }
 import ./rules/axis { Axis }
+import ./rules/reading { Reading }
 
 with test_tabs
 
 // These are the grains' true bearings and leans, and their ranks by size.
 //   grain 1: 33°, 66°, rank 85      grain 25: 70°, 80°, rank 87      grain 47: 57°, 59°, rank 89
 //   grain 19: 313°, 84°, rank 86    grain 27: 194°, 8°, rank 73
-const mixed_work = `
-  [
-    {"grain": 47, "turn": 123, "tilt": 0, "stance": "flat"},
-    {"grain": 1, "turn": 147, "tilt": 0, "stance": "upright", "test_tilt": 15},
-    {"grain": 19, "turn": 137, "tilt": 6, "stance": "upright"},
-    {"grain": 25, "turn": 20, "tilt": 22, "stance": "flat", "was_helped": true},
-    {"grain": 27, "turn": 166, "tilt": 0, "stance": "upright", "test_tilt": 14},
-    {"grain": 47, "turn": 213, "tilt": -29, "stance": "flat"}
-  ]
-  `
-
-fn debrief_of(notebook: Str) -> BrowserTab {
-  tab = open_lab()
-  store_readings(tab, notebook)
-  tab.click(role(:tab, "Debrief"))
-  tab
-}
+const mixed_work: List<Reading> = [
+  Reading { grain: 47, turn: 123, tilt: 0, stance: :flat },
+  Reading { grain: 1, turn: 147, tilt: 0, stance: :upright, test_tilt: 15 },
+  Reading { grain: 19, turn: 137, tilt: 6, stance: :upright },
+  Reading { grain: 25, turn: 20, tilt: 22, stance: :flat, was_helped: true },
+  Reading { grain: 27, turn: 166, tilt: 0, stance: :upright, test_tilt: 14 },
+  Reading { grain: 47, turn: 213, tilt: -29, stance: :flat },
+]
 
 test "with no readings, the debrief gives nothing away" {
-  tab = debrief_of("[]")
+  tab = debrief_of(:young, [])
   expect tab.is_visible("Nothing to mark yet") and tab.count(css(".plot")) == 0
   tab.click("Go to the bench")
   expect tab.count(css(".grain")) == 90
 }
 
 test "the debrief counts each grain once, and explains each kind of mistake" {
-  tab = debrief_of(mixed_work)
+  tab = debrief_of(:young, mixed_work)
   expect text_of(tab, ".debrief h2")
     .starts_with("1 of 5 grains on target | 2 quarter-turn mistakes")
   expect text_of(tab, ".basis")
@@ -49,7 +41,7 @@ test "the debrief counts each grain once, and explains each kind of mistake" {
 }
 
 test "the plot joins each grain's latest reading to its true axis" {
-  tab = debrief_of(mixed_work)
+  tab = debrief_of(:young, mixed_work)
   expect tab.count(css(".comparison")) == 5
   expect tab.count(css(".comparison.quarter_turn")) == 2
   expect tab.count(css(".comparison.quarter_turn:is([data-mark='1'], [data-mark='27'])")) == 2
@@ -120,7 +112,7 @@ test "a student who rightly says that a grain shines is sent to the step that we
 
 // The five ranks add up to 420, which is 94.4% of five times 89. The leans add up to 297.
 test "choosing five large grains is exposed, and the repeated one counts once" {
-  tab = debrief_of(mixed_work)
+  tab = debrief_of(:young, mixed_work)
   expect text_of(tab, ".choice h2") == "You favored large grains"
   expect text_of(tab, ".thirds strong") == "0 | 0 | 5"
   expect (tab.attribute(css(".thirds .bar:nth-child(8) span"), "style") else "").contains("100%")
@@ -143,7 +135,7 @@ test "other choices of grains get other findings" {
     ([47, 25, 19, 1, 47, 47], "Too few to judge your choice", "0 | 0 | 4"),
   )
 
-  tab = debrief_of(readings_of(grains))
+  tab = debrief_of(:young, careless(grains))
   expect text_of(tab, ".choice h2") == title
   expect text_of(tab, ".thirds strong") == thirds
 }
@@ -164,7 +156,7 @@ test "each finding about size has a figure that bears it out, in which a grain c
     ([47], "Too few to judge your choice", 100),
   )
 
-  tab = debrief_of(readings_of(grains))
+  tab = debrief_of(:young, careless(grains))
   expect text_of(tab, ".choice h2") == title
   expect text_of(tab, ".choice p").starts_with(figure_of(percent))
   expect not tab.screen().contains("times the area")
@@ -179,21 +171,21 @@ test "either preference, and no other finding, ends by allowing for luck" {
   )
 
   luck = "If you did pick at random, this was luck, which does it about one time in twenty."
-  said = text_of(debrief_of(readings_of(grains)), ".choice p")
+  said = text_of(debrief_of(:young, careless(grains)), ".choice p")
   expect if is_preference { said.ends_with(luck) } else { not said.contains(luck) }
 }
 
 test "the map's key names each color that's on the map, and no other" {
-  (notebook, names) = each(
+  (notebook, names) = each<(List<Reading>, Str)>(
     (
-      Text(mixed_work),
+      mixed_work,
       "On target | Quarter turn out | Upright and flat swapped | Off target | Not measured",
     ),
-    (Text(`[{"grain": 47, "turn": 33, "tilt": 31, "stance": "flat"}]`), "On target | Not measured"),
-    (readings_of(List.filled_by(90, i => i + 1)), "Quarter turn out | Off target"),
+    ([Reading { grain: 47, turn: 33, tilt: 31, stance: :flat }], "On target | Not measured"),
+    (careless(first_grains(90)), "Quarter turn out | Off target"),
   )
 
-  tab = debrief_of(notebook)
+  tab = debrief_of(:young, notebook)
   expect text_of(tab, ".choice .legend li") == names
 
   // A class gives its color to both the grains and their swatch.
@@ -210,7 +202,7 @@ test "the map's key names each color that's on the map, and no other" {
 }
 
 test "the table and the download have one row for each grain" {
-  tab = debrief_of(mixed_work)
+  tab = debrief_of(:young, mixed_work)
   expect text_of(tab, ".grains td:first-child") == "19 | 1 | 25 | 27 | 47"
   expect text_of(tab, "tbody tr:has([aria-label$=' 47']) td")
     == "47 | On target | 22.4 mm | 57°, 61° | 57°, 59° | 2° | 2 | Measure again"
@@ -227,7 +219,7 @@ test "the table and the download have one row for each grain" {
 }
 
 test "measuring a grain again replaces its mistake, and adds no row" {
-  tab = debrief_of(mixed_work)
+  tab = debrief_of(:young, mixed_work)
   tab.click("Measure again: grain 1")
   expect text_of(tab, ".grain-name") == "Grain 1"
   measure(tab, 1, 57, 24, "It shines")
@@ -239,9 +231,9 @@ test "measuring a grain again replaces its mistake, and adds no row" {
 
 // Grain 19 leans by 84° toward 313°, and the second reading takes it 8° further, past flat.
 test "a reading from beyond the plot's rim is marked by the axis's nearer end, with a note" {
-  tab = debrief_of(`[{"grain": 19, "turn": 137, "tilt": 6, "stance": "flat"}]`)
+  tab = debrief_of(:young, [Reading { grain: 19, turn: 137, tilt: 6, stance: :flat }])
   expect tab.count(css(".mistakes small")) == 0
-  store_readings(tab, `[{"grain": 19, "turn": 137, "tilt": -2, "stance": "flat"}]`)
+  store_readings(tab, [Reading { grain: 19, turn: 137, tilt: -2, stance: :flat }])
   expect text_of(tab, "tbody td").contains("133°, 88° | 313°, 84° | 8°")
   expect tab.count(css(".mistakes small")) == 1
 }

@@ -1,6 +1,8 @@
 // A second click lands on whatever the first has left under the pointer.
 import test_tabs { BrowserTab, css, role, wait }
-import ./helpers { first_grains, grain, open_lab, readings_of, set, store_readings, text_of }
+import ./helpers {
+  careless, first_grains, grain, open_lab, open_with, set, store_readings, text_of,
+}
 
 with test_tabs
 
@@ -10,7 +12,7 @@ fn start_at(tab: BrowserTab, step: Size) {
   tab.press("escape")
   tab.click(role(:tab, "Bench"))
   tab.press("escape")
-  store_readings(tab, readings_of([4, 5, 6]))
+  store_readings(tab, careless([4, 5, 6]))
   for key in ["n", "a", "a", "a"][..step] { tab.press(key) }
 }
 
@@ -59,9 +61,8 @@ fn open_end_of_debrief(tab: BrowserTab) {
 test "a double click or tap on Measure again gives step 1 for that row's grain" {
   set_time_limit(2m)
   ((width, height), pointer) = (each((1024, 768), (900, 700), (1080, 810)), each(Pointer.all))
-  tab = open_lab()
+  tab = open_with(:young, careless(first_grains(12)))
   tab.resize(width, height)
-  store_readings(tab, readings_of(first_grains(12)))
   for number in 1..=12 {
     open_end_of_debrief(tab)
     press_twice(tab, "Measure again: grain {number}", pointer)
@@ -110,8 +111,7 @@ test "whatever part of the bench takes the place of Measure again, a second pres
     (1024, [300, 400, 450, 500, 550, 600, 700, 768]),
   )
   pointer = each(Pointer.all)
-  tab = open_lab()
-  store_readings(tab, readings_of([7]))
+  tab = open_with(:young, careless([7]))
   for height in heights {
     tab.resize(width, height)
     open_end_of_debrief(tab)
@@ -127,7 +127,7 @@ test "nor does it after the other buttons that bring the slice under the pointer
   tab.resize(width, height)
   tab.click(role(:tab, "Debrief"))
   expect_second_press_does_nothing(tab, "Go to the bench", pointer)
-  store_readings(tab, readings_of([7]))
+  store_readings(tab, careless([7]))
   for label in ["Keep them", "Erase"] {
     tab.click("Start over")
     wait(1s)

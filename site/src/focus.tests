@@ -1,7 +1,7 @@
 // A click leaves the focus on its control, where Enter, Space and the arrow keys would go on to
 // act.
 import test_tabs { BrowserTab, css }
-import ./helpers { open_lab, readings_of, store_readings, text_of }
+import ./helpers { careless, open_lab, store_readings, text_of }
 import ./keys
 
 with test_tabs
@@ -14,7 +14,7 @@ fn open_at(step: Size) -> BrowserTab {
 }
 
 fn start_again(tab: BrowserTab, step: Size) {
-  store_readings(tab, readings_of([4, 5, 6]))
+  store_readings(tab, careless([4, 5, 6]))
   tab.press("escape")
   tab.type("Turn", "0")
   for key in ["n", "a", "a", "a"][..step] { tab.press(key) }

@@ -1,10 +1,10 @@
 // Steps and questions that the page tests share. The page opens on slice 1 of the young ice.
 import json
-import test_tabs { BrowserTab, css, open_tab, wait }
+import test_tabs { BrowserTab, css, open_tab, role, wait }
 import ./rules/axis { Axis }
 import ./rules/core { Core }
 import ./rules/reading { Reading, max_tilt }
-import ./rules/slice { GrainNumber, Slice }
+import ./rules/slice { GrainNumber, Slice, SliceNumber }
 
 // The stage glides for the same time at any frame rate, and a low one makes the tests quick.
 pub fn open_lab() -> BrowserTab {
@@ -79,16 +79,9 @@ pub fn place_of(tab: BrowserTab, selector: Str) -> Text {
   tab.attribute(css(selector), "transform") else panic("it has no transform")
 }
 
-// Saves a list of readings, written as JSON, as the first slice's notebook.
-pub fn store_readings(tab: BrowserTab, readings: Str) {
-  tab.store(:unsent, "notebooks", `{"notebooks": {"young/1": ` + readings + "}}")
-}
-
-// A careless reading of each of these grains, as JSON.
-pub fn readings_of(grains: [Int]) -> Text {
-  readings =
-    grains.map(number => `{"turn": 0, "tilt": 0, "stance": "flat", "grain": ` + "{number}}")
-  "[{readings.join(",")}]"
+// A reading of each of these grains, taken without moving the stage. They all record one axis.
+pub fn careless(grains: [Int]) -> List<Reading> {
+  grains.map(number => Reading { grain: number, turn: 0, tilt: 0, stance: :flat })
 }
 
 // The reading that records this axis for a grain.
@@ -119,10 +112,32 @@ pub fn quarter_turns_out() -> List<Reading> {
   recorded_at([Axis(134, 59), Axis(134, 72), Axis(328, 26), Axis(269, 6)])
 }
 
-// Opens the bench on a core's first slice, with these readings in its notebook.
-pub fn open_with(core: Core, readings: List<Reading>) -> BrowserTab {
+// Saves these readings as one slice's notebook, in place of all that was saved. A test of the saved
+// text itself writes its own, as saving.tests does.
+pub fn store_readings(
+  tab: BrowserTab,
+  readings: List<Reading>,
+  core: Core = :young,
+  number: SliceNumber = 1,
+) {
+  notebook = "\"{core.name}/{number}\": {json.encode(readings)}"
+  tab.store(:unsent, "notebooks", `{"notebooks": {` + notebook + "}}")
+}
+
+// Opens the bench on a slice, with these readings in its notebook.
+pub fn open_with(core: Core, readings: List<Reading>, number: SliceNumber = 1) -> BrowserTab {
   tab = open_lab()
-  choose_core(tab, core)
-  tab.store(:unsent, "notebooks", `{"notebooks": {"` + "{core.name}/1\": {json.encode(readings)}}}")
+
+  // A field that's been used keeps the keys, so each is left alone if it's right already.
+  if core != :young { choose_core(tab, core) }
+  if number != 1 { choose_slice(tab, "{number}") }
+  store_readings(tab, readings, core: core, number: number)
+  tab
+}
+
+// The same, with the debrief open.
+pub fn debrief_of(core: Core, readings: List<Reading>, number: SliceNumber = 1) -> BrowserTab {
+  tab = open_with(core, readings, number: number)
+  tab.click(role(:tab, "Debrief"))
   tab
 }

@@ -1,7 +1,5 @@
-import test_tabs { BrowserTab, css, role, wait }
-import ./helpers {
-  choose_slice, eyepiece, grain, measure, open_lab, readings_of, store_readings, text_of,
-}
+import test_tabs { BrowserTab, css, role }
+import ./helpers { careless, choose_slice, eyepiece, measure, open_lab, open_with, text_of }
 import ./rules/slice { GrainNumber }
 
 with test_tabs
@@ -72,8 +70,7 @@ test "a drag that's interrupted by a key doesn't go on to move the next step's d
 }
 
 fn after_undoing_grain_6() -> BrowserTab {
-  tab = open_lab()
-  store_readings(tab, readings_of([4, 5, 6]))
+  tab = open_with(:young, careless([4, 5, 6]))
   tab.click("Undo last reading")
   tab
 }
@@ -141,8 +138,7 @@ test "N and P go on from the last reading, so N and four answers measure one gra
 
 test "N and P wrap round from the last reading too" {
   (last, key, expected) = each((90, "n", "Grain 1"), (1, "p", "Grain 90"))
-  tab = open_lab()
-  store_readings(tab, readings_of([40, last]))
+  tab = open_with(:young, careless([40, last]))
   expect picked_by(tab, key) == expected
 }
 
@@ -154,8 +150,7 @@ test "N and P step from the picked grain, or else from the last that was read" (
   moves: Few<Move>,
 ) {
   var notebook = at_first.map(number => Int(number)), picked: Int? = none
-  tab = open_lab()
-  store_readings(tab, readings_of(notebook))
+  tab = open_with(:young, careless(notebook))
   for move in moves {
     from = if picked is none { notebook.last() } else { picked }
     match move {

@@ -1,7 +1,8 @@
 // Grain 47's axis is at bearing 57 and leans by 59, so it runs left to right at a turn of 33.
-import test_tabs { css, open_tab, role, wait }
+import test_tabs { css }
 import ./helpers {
-  answer, grain, measure, open_lab, place_of, readings_of, store_readings, set, eyepiece, text_of,
+  answer, careless, eyepiece, first_grains, grain, measure, open_lab, open_with, place_of, set,
+  text_of,
 }
 
 with test_tabs
@@ -58,8 +59,7 @@ test "a double click answers just one step" {
 }
 
 test "a double click on Undo takes off just one reading" {
-  tab = open_lab()
-  store_readings(tab, readings_of([1, 2, 3]))
+  tab = open_with(:young, careless([1, 2, 3]))
   tab.double_click("Undo last reading")
   expect text_of(tab, ".count") == "2 grains"
 }
@@ -135,9 +135,7 @@ test "the trace shows the meter's level at just the settings that were tried in 
 }
 
 test "a random pick goes to a grain that hasn't been measured, until there are none" {
-  tab = open_lab()
-  others = List.filled_by(90, i => i + 1).filter(number => number != 47)
-  store_readings(tab, readings_of(others))
+  tab = open_with(:young, careless(first_grains(90).filter(number => number != 47)))
   tab.click("Pick one at random")
   expect text_of(tab, ".grain-name") == "Grain 47"
   measure(tab, 47, 33, 31, "It shines")

@@ -2,11 +2,11 @@
 //   grain 1: 33°, 66°     grain 6: 51°, 47°     grain 7: 304°, 53°    grain 9: 128°, 24°
 //   grain 19: 313°, 84°   grain 25: 70°, 80°    grain 27: 194°, 8°    grain 36: 1°, 51°
 //   grain 47: 57°, 59°
-import test_tabs { BrowserTab, css, role }
-import ./helpers { answer, finish, measure, open_lab, open_with, reading_at, set, text_of }
+import test_tabs { BrowserTab, role }
+import ./helpers {
+  answer, debrief_of, finish, measure, open_lab, open_with, reading_at, set, text_of,
+}
 import ./rules/axis { Axis }
-import ./rules/core { Core }
-import ./rules/reading { Reading }
 
 with test_tabs
 
@@ -18,12 +18,6 @@ fn turn_was_out(grains: Str) -> Text {
 
 fn tilt_was_out(grains: Str) -> Text {
   "For {grains}, the tilt in step 3 was out. Watch for the meter's lowest level."
-}
-
-fn debrief_of(core: Core, readings: List<Reading>) -> BrowserTab {
-  tab = open_with(core, readings)
-  tab.click(role(:tab, "Debrief"))
-  tab
 }
 
 // A grain's verdict, any line under it, and its error.

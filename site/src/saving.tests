@@ -1,6 +1,7 @@
 // What's left of the notebooks when an earlier version saved them, or some of them can't be read.
+// The saved text is what's tested here, so it's written out.
 import test_tabs { BrowserTab, TabStorageArea, role }
-import ./helpers { choose_core, measure, open_lab, readings_of, text_of }
+import ./helpers { choose_core, measure, open_lab, text_of }
 import ./rules/core { Core }
 
 with test_tabs
@@ -15,7 +16,7 @@ const one_bad_reading = `
   }}
   `
 
-fn open_with(saved: Str) -> BrowserTab {
+fn open_from_text(saved: Str) -> BrowserTab {
   tab = open_lab()
   tab.store(:unsent, "notebooks", saved)
   tab.reload()
@@ -29,7 +30,7 @@ fn go_to_deep_2(tab: BrowserTab) {
 }
 
 test "grain 91 in one notebook costs no other reading, of that slice or of another" {
-  tab = open_with(one_bad_reading)
+  tab = open_from_text(one_bad_reading)
   expect tab.is_visible("Grain 47 is on the plot, at bearing 57°, lean 59°.")
   go_to_deep_2(tab)
   expect text_of(tab, ".count") == "1 grain"
@@ -37,7 +38,7 @@ test "grain 91 in one notebook costs no other reading, of that slice or of anoth
 }
 
 test "the next save keeps those readings, and a copy of the text that had the bad one" {
-  tab = open_with(one_bad_reading)
+  tab = open_from_text(one_bad_reading)
   measure(tab, 27, 76, 8, "It's black")
   tab.reload()
   expect text_of(tab, ".count") == "2 grains"
@@ -49,19 +50,28 @@ test "the next save keeps those readings, and a copy of the text that had the ba
 
 test "text that isn't a shelf at all is set aside whole, and the page goes on" {
   cut_short = one_bad_reading[..100]
-  tab = open_with(cut_short)
+  tab = open_from_text(cut_short)
   expect text_of(tab, ".count") == "0 grains"
   measure(tab, 47, 33, 31, "It shines")
   expect text_of(tab, ".count") == "1 grain"
   expect tab.stored(:unsent, "notebooks.unread") == cut_short
 }
 
+const earlier_notebooks = `
+  {"notebooks": {
+    "deep/2": [
+      {"turn": 0, "tilt": 0, "stance": "flat", "grain": 1},
+      {"turn": 0, "tilt": 0, "stance": "flat", "grain": 2}
+    ],
+    "young/2": [{"turn": 0, "tilt": 0, "stance": "flat", "grain": 3}]
+  }}
+  `
+
 // Earlier versions saved in :local.
 fn open_after_upgrade() -> BrowserTab {
   tab = open_lab()
   tab.store(:local, "slice", `{"core": "deep", "number": 2}`)
-  notebooks = `"deep/2": ` + readings_of([1, 2]) + `, "young/2": ` + readings_of([3])
-  tab.store(:local, "notebooks", `{"notebooks": {` + notebooks + "}}")
+  tab.store(:local, "notebooks", earlier_notebooks)
   tab.reload()
   tab
 }
@@ -92,7 +102,7 @@ test "an earlier version's readings don't come back once they've all been erased
 const notice = "Some of your saved readings couldn't be read, so they've been left out."
 
 test "a student is told that a reading was left out" {
-  expect open_with(one_bad_reading).is_visible(notice)
+  expect open_from_text(one_bad_reading).is_visible(notice)
 }
 
 test "the notice shows on every screen just when something saved is left out, until the next save" {

@@ -1,5 +1,5 @@
 // Whether the coach can be seen and used in a window that's short, or zoomed far in.
-import test_tabs { BoundingBox, BrowserTab, css, wait }
+import test_tabs { BoundingBox, BrowserTab, css }
 import ./helpers { answer, eyepiece, grain, open_lab, set }
 
 with test_tabs

@@ -1,7 +1,7 @@
 import math { pi }
-import test_tabs { BrowserTab, css, role }
+import test_tabs { css }
 import ./helpers {
-  answer, choose_core, choose_slice, fill_of, grain, measure, open_lab, readings_of, store_readings,
+  answer, careless, choose_slice, debrief_of, fill_of, first_grains, grain, measure, open_lab,
   text_of,
 }
 import ./rules/core { Core }
@@ -70,15 +70,6 @@ test "starting over asks first, and erases just this slice's notebook" {
   expect text_of(tab, ".count") == "1 grain"
 }
 
-test "a notebook that names a grain which doesn't exist is set aside" {
-  tab = open_lab()
-  store_readings(tab, `[{"grain": 91, "turn": 0, "tilt": 0, "stance": "flat"}]`)
-  tab.reload()
-  expect text_of(tab, ".count") == "0 grains"
-  measure(tab, 47, 33, 31, "It shines")
-  expect text_of(tab, ".count") == "1 grain"
-}
-
 test "Undo takes back a reading of this slice, and of no other" {
   tab = open_lab()
   measure(tab, 47, 33, 31, "It shines")
@@ -92,11 +83,7 @@ test "Undo takes back a reading of this slice, and of no other" {
 
 test "the page marks a saved notebook against the axes and sizes that its slice always has had" {
   core = each(Core.all)
-  tab = open_lab()
-  every_grain = readings_of(List.filled_by(90, i => i + 1))
-  tab.store(:unsent, "notebooks", `{"notebooks": {"` + core.name + `/1": ` + every_grain + "}}")
-  choose_core(tab, core)
-  tab.click(role(:tab, "Debrief"))
+  tab = debrief_of(core, careless(first_grains(90)))
   tab.click("Download as CSV")
   download = tab.downloads()[0].text()
   rows = download.lines()

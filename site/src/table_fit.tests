@@ -1,17 +1,16 @@
 // Whether all of the debrief's table can be seen without scrolling sideways.
-import test_tabs { BrowserTab, css, role, wait }
-import ./helpers { open_lab, open_with, reading_at, readings_of, store_readings }
+import test_tabs { BrowserTab, css, wait }
+import ./helpers { careless, debrief_of, first_grains, reading_at }
 import ./rules/axis { Axis }
+import ./rules/reading { Reading }
 
 with test_tabs
 
-const three_grains = `
-  [
-    {"grain": 1, "turn": 147, "tilt": 0, "stance": "upright"},
-    {"grain": 19, "turn": 137, "tilt": 6, "stance": "upright"},
-    {"grain": 47, "turn": 33, "tilt": 31, "stance": "flat"}
-  ]
-  `
+const three_grains: List<Reading> = [
+  Reading { grain: 1, turn: 147, tilt: 0, stance: :upright },
+  Reading { grain: 19, turn: 137, tilt: 6, stance: :upright },
+  Reading { grain: 47, turn: 33, tilt: 31, stance: :flat },
+]
 
 fn expect_whole(tab: BrowserTab, width: Int) {
   tab.resize(width, 800)
@@ -37,9 +36,7 @@ fn expect_whole(tab: BrowserTab, width: Int) {
 }
 
 test "every value and button is whole on a phone, a tablet and a laptop" {
-  tab = open_lab()
-  store_readings(tab, three_grains)
-  tab.click(role(:tab, "Debrief"))
+  tab = debrief_of(:young, three_grains)
   expect_whole(tab, each(390, 768, 1024, 1280))
   expect tab.is_visible("Upright and flat swapped")
   expect tab.bounding_boxes(css(".grains td")).size == 3 * 8
@@ -47,8 +44,7 @@ test "every value and button is whole on a phone, a tablet and a laptop" {
 
 // Grain 7 is truly at 304°, 53°, which gives its line the most digits.
 test "the line under an off-target verdict is whole, and below the verdict" {
-  tab = open_with(:young, [reading_at(7, Axis(184, 38))])
-  tab.click(role(:tab, "Debrief"))
+  tab = debrief_of(:young, [reading_at(7, Axis(184, 38))])
   for width in [320, 390, 768, 800, 1024, 1280] {
     expect_whole(tab, width)
     expect tab.is_visible("Bearing out by 120°, lean by 15°")
@@ -61,11 +57,8 @@ test "the line under an off-target verdict is whole, and below the verdict" {
 // Grain 19's row has the longest verdict and the longest angles.
 test "a full notebook's table is whole at every width, from a small phone to a wide screen" {
   set_time_limit(5m)
-  tab = open_lab()
-  careless = readings_of(List.filled_by(90, i => i + 1))
-  swapped = `,{"grain": 19, "turn": 137, "tilt": 10, "stance": "upright"}]`
-  store_readings(tab, careless.replace("]", swapped))
-  tab.click(role(:tab, "Debrief"))
+  swapped = Reading { grain: 19, turn: 137, tilt: 10, stance: :upright }
+  tab = debrief_of(:young, careless(first_grains(90)) + [swapped])
   for width in 320..=1600 by 20 { expect_whole(tab, width) }
 
   // The columns have the least room where they've only just taken over from the cards.

@@ -1,6 +1,6 @@
 // What step 2 says about a faint glow. Grain 47 is black at turns of 33 and 123, and grain 19,
 // which leans by 84, at 47 and 137.
-import test_tabs { BrowserTab, css, wait }
+import test_tabs { BrowserTab, css }
 import ./helpers { answer, ask, finish, grain, open_lab, set, start_tilt_test, text_of }
 import ./rules/slice { Slice }
 

@@ -7,7 +7,7 @@ import ../rules/slice { Grain, Slice }
 
 // Goes through the four steps, and gives what the debrief says and whether the last answer was
 // true.
-fn debrief_of(slice: Slice, grain: Grain, turn: Int, tilt: Int, answer: Answer) -> (Text, Bool) {
+fn said_after(slice: Slice, grain: Grain, turn: Int, tilt: Int, answer: Answer) -> (Text, Bool) {
   var bench = Bench()
   bench.pick(grain.number)
   bench.turn_to(turn)
@@ -27,7 +27,7 @@ test "a student is blamed for the last step only if their answer went against th
   (miss, answer) = (each(0, 12), each(Answer.upright, Answer.flat))
   for grain in slice.grains {
     for tilt in -45..=45 {
-      (said, was_true) = debrief_of(slice, grain, 90 - grain.axis.bearing + miss, tilt, answer)
+      (said, was_true) = said_after(slice, grain, 90 - grain.axis.bearing + miss, tilt, answer)
       if said.contains("in the last step") { expect not was_true }
       if said.contains("you were right that it shone") { expect was_true and answer == :flat }
     }
@@ -74,7 +74,7 @@ test "a wrong last answer and a true one, in one notebook, each get their own se
 // Grain 27 is upright at a tilt of 8.
 test "a student who says that a black grain shines is told that they swapped the two" {
   slice = Slice(:young, 1)
-  expect debrief_of(slice, slice.grain(27), 76, 8, :flat)
+  expect said_after(slice, slice.grain(27), 76, 8, :flat)
     == ("For grain 27, you swapped upright and flat in the last step. Black means upright.", false)
 }
 
