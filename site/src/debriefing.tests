@@ -1,7 +1,7 @@
 import test_tabs { css }
 import ./helpers {
-  answer, careless, choose_core, debrief_of, first_grains, measure, open_lab, open_with, place_of,
-  reading_at, set, start_tilt_test, store_readings, text_of,
+  answer, careless, choose_core, debrief_of, download, first_grains, measure, open_lab, open_with,
+  place_of, reading_at, set, start_tilt_test, store_readings, text_of,
 }
 import ./rules/axis { Axis }
 import ./rules/reading { Reading }
@@ -207,8 +207,7 @@ test "the table and the download have one row for each grain" {
   expect text_of(tab, "tbody tr:has([aria-label$=' 47']) td")
     == "47 | On target | 22.4 mm | 57°, 61° | 57°, 59° | 2° | 2 | Measure again"
 
-  tab.click("Download as CSV")
-  expect tab.downloads()[0].text().lines() == [
+  expect download(tab) == [
     "grain,width_mm,bearing,lean,true_bearing,true_lean,error,verdict,tries",
     "1,15.8,0,0,33,66,66,quarter_turn,1",
     "19,17.9,133,6,313,84,90,wrong_stance,1",

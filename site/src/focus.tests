@@ -1,33 +1,16 @@
 // A click leaves the focus on its control, where Enter, Space and the arrow keys would go on to
 // act.
-import test_tabs { BrowserTab, css }
-import ./helpers { careless, open_lab, store_readings, text_of }
+import test_tabs
+import ./helpers { buttons_in, open_lab, start_again, text_of }
 import ./keys
 
 with test_tabs
 
-// Opens a bench with three readings, at this step. In step 0, no grain is picked.
-fn open_at(step: Size) -> BrowserTab {
-  tab = open_lab()
-  start_again(tab, step)
-  tab
-}
-
-fn start_again(tab: BrowserTab, step: Size) {
-  store_readings(tab, careless([4, 5, 6]))
-  tab.press("escape")
-  tab.type("Turn", "0")
-  for key in ["n", "a", "a", "a"][..step] { tab.press(key) }
-}
-
-fn buttons_in(tab: BrowserTab, part: Str) -> List<Text> {
-  tab.texts(css("{part} button")).filter(label => not label.is_blank())
-}
-
 test "once a key has picked a grain, Enter, Space and an arrow only turn the stage, whatever had the focus" {
   set_time_limit(2m)
   (step, pick) = (each(0, 1), each("n", "p", "r"))
-  tab = open_at(step)
+  tab = open_lab()
+  start_again(tab, step)
   for control in buttons_in(tab, ".lab") + ["Turn", "Turn 1° more"] {
     start_again(tab, step)
     tab.press_in(control, pick)
@@ -45,7 +28,8 @@ test "once a key has picked a grain, Enter, Space and an arrow only turn the sta
 test "in any step, after any of the bench's keys, Enter and Space press no button outside the coach" {
   set_time_limit(2m)
   step = each(0..=4)
-  tab = open_at(step)
+  tab = open_lab()
+  start_again(tab, step)
   for control in buttons_in(tab, ".record") {
     for command in keys.commands {
       start_again(tab, step)
@@ -60,7 +44,8 @@ test "in any step, after any of the bench's keys, Enter and Space press no butto
 }
 
 test "someone who has tabbed to an answer can still nudge the stage, and then give it by Enter" {
-  tab = open_at(1)
+  tab = open_lab()
+  start_again(tab, 1)
   tab.press_in("It's dark", "right")
   tab.press("enter")
   expect tab.is_visible("Step 2 of 4")

@@ -1,7 +1,7 @@
 // What a student is told when the browser won't save their notebooks.
 import random
 import test_tabs { BrowserTab, css, role }
-import ./helpers { measure, open_lab, text_of }
+import ./helpers { download, measure, open_lab, record_next_grain, text_of }
 import ./rules/notebook
 import ./rules/shelf { Label }
 
@@ -24,9 +24,7 @@ test "with storage full, every screen warns that readings aren't saved, until th
     expect tab.is_visible(warning) and tab.count(css("[role=alert] button")) == 0
   }
 
-  tab.click("Download as CSV")
-  download = tab.downloads()[0].text()
-  expect download.lines()[1..].map(line => line.cut(',').0) == ["1", "47"]
+  expect download(tab)[1..].map(line => line.cut(',').0) == ["1", "47"]
 
   tab.set_storage_full(false)
   tab.click(role(:tab, "Bench"))
@@ -38,10 +36,6 @@ test "with storage full, every screen warns that readings aren't saved, until th
 }
 
 type Move = fill | free | record | undo | erase | change_weighting | record_in_other_tab | reload
-
-fn record_next_grain(tab: BrowserTab) {
-  for key in ["n", "a", "a", "a", "a"] { tab.press(key) }
-}
 
 // The grains that a reload would bring back.
 fn saved_grains(tab: BrowserTab) -> Text {

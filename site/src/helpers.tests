@@ -75,6 +75,42 @@ pub fn measure(tab: BrowserTab, number: Int, turn: Int, tilt: Int, last_answer: 
   finish(tab, tilt, last_answer)
 }
 
+// With no grain picked, goes on to this step by the keys. Step 0 is where no grain is picked yet.
+// N picks the next grain, which begins step 1. A gives a step's blue answer, and the bench takes
+// any answer whatever the meter reads, so each A goes on by one step.
+pub fn skip_to_step(tab: BrowserTab, step: Size) {
+  for key in ["n", "a", "a", "a"][..step] { tab.press(key) }
+}
+
+// Records the grain after the notebook's last, without moving the stage.
+pub fn record_next_grain(tab: BrowserTab) {
+  skip_to_step(tab, 4)
+  tab.press("a")
+}
+
+// Whatever a test has done, goes back to a bench with three readings and no turn, at this step.
+pub fn start_again(tab: BrowserTab, step: Size) {
+  // The first Escape closes any question, and the second cancels any measurement.
+  tab.press("escape")
+  tab.click(role(:tab, "Bench"))
+  tab.press("escape")
+  store_readings(tab, careless([4, 5, 6]))
+  tab.type("Turn", "0")
+  skip_to_step(tab, step)
+}
+
+// The labels of the buttons that have words, in a part of the page.
+pub fn buttons_in(tab: BrowserTab, part: Str) -> List<Text> {
+  tab.texts(css("{part} button")).filter(label => not label.is_blank())
+}
+
+// Downloads the debrief's table, and returns its lines.
+pub fn download(tab: BrowserTab) -> List<Text> {
+  tab.click("Download as CSV")
+  file = tab.downloads().last() else panic("nothing was downloaded")
+  file.text().lines().map(line => Text(line))
+}
+
 pub fn place_of(tab: BrowserTab, selector: Str) -> Text {
   tab.attribute(css(selector), "transform") else panic("it has no transform")
 }

@@ -1,7 +1,7 @@
 // Whether the page shows each grain by its own axis. The expected light comes from the rules, which
 // rules/optics.tests checks.
 import test_tabs { BrowserTab, css, role }
-import ./helpers { answer, choose_core, fill_of, grain, open_lab, set, text_of }
+import ./helpers { answer, choose_core, choose_slice, fill_of, grain, open_lab, set, text_of }
 import ./rules/core { Core }
 import ./rules/optics
 import ./rules/pose { Pose }
@@ -80,8 +80,7 @@ test "the stage holds the slice that was chosen, and the same one after a reload
   (core, number) = each((Core.young, 999), (Core.flowing, 3), (Core.deep, 500))
   tab = open_lab()
   choose_core(tab, core)
-  tab.type("Slice", "{number}")
-  tab.press("enter")
+  choose_slice(tab, "{number}")
   expect_lit_as(tab, Slice(core, number), Pose {})
   tab.reload()
   expect_lit_as(tab, Slice(core, number), Pose {})

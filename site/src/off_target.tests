@@ -4,7 +4,7 @@
 //   grain 47: 57°, 59°
 import test_tabs { BrowserTab, role }
 import ./helpers {
-  answer, debrief_of, finish, measure, open_lab, open_with, reading_at, set, text_of,
+  answer, debrief_of, download, finish, measure, open_lab, open_with, reading_at, set, text_of,
 }
 import ./rules/axis { Axis }
 
@@ -26,11 +26,6 @@ fn row(tab: BrowserTab, grain: Int) -> Text {
 }
 
 fn said(tab: BrowserTab) -> Text { text_of(tab, ".mistakes p") }
-
-fn downloaded(tab: BrowserTab) -> List<Text> {
-  tab.click("Download as CSV")
-  tab.downloads()[0].text().lines().map(line => Text(line))
-}
 
 test "a right turn and a poor tilt are put down to step 3" {
   tab = open_lab()
@@ -56,7 +51,7 @@ test "step 1's grains are named before step 3's, and the download has no new col
   expect row(tab, 6) == "Off target | Bearing out by 2°, lean by 8° | 8°"
   expect row(tab, 7) == "Off target | Bearing out by 3°, lean by 8° | 8°"
   expect said(tab) == "{turn_was_out("grains 1 and 7")} {tilt_was_out("grains 6 and 47")}"
-  expect downloaded(tab) == [
+  expect download(tab) == [
     header,
     "1,15.8,27,75,33,66,11,off_target,1",
     "6,9.5,53,55,51,47,8,off_target,1",
@@ -105,7 +100,7 @@ test "no other verdict gets the line, or is put down to either step" {
   expect row(tab, 19) == "Upright and flat swapped | 90°"
   expect row(tab, 25) == "Quarter turn out | 88°"
   expect not said(tab).contains("step 1") and not said(tab).contains("step 3")
-  expect downloaded(tab) == [
+  expect download(tab) == [
     header,
     "9,8.5,128,28,128,24,4,on_target,1",
     "19,17.9,133,6,313,84,90,wrong_stance,1",

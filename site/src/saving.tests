@@ -1,7 +1,7 @@
 // What's left of the notebooks when an earlier version saved them, or some of them can't be read.
 // The saved text is what's tested here, so it's written out.
 import test_tabs { BrowserTab, TabStorageArea, role }
-import ./helpers { choose_core, measure, open_lab, text_of }
+import ./helpers { choose_core, choose_slice, measure, open_lab, record_next_grain, text_of }
 import ./rules/core { Core }
 
 with test_tabs
@@ -25,8 +25,7 @@ fn open_from_text(saved: Str) -> BrowserTab {
 
 fn go_to_deep_2(tab: BrowserTab) {
   choose_core(tab, :deep)
-  tab.type("Slice", "2")
-  tab.press("enter")
+  choose_slice(tab, "2")
 }
 
 test "grain 91 in one notebook costs no other reading, of that slice or of another" {
@@ -124,6 +123,6 @@ test "the notice shows on every screen just when something saved is left out, un
     expect tab.is_visible(notice) == is_damaged
   }
 
-  for key in ["n", "a", "a", "a", "a"] { tab.press(key) }
+  record_next_grain(tab)
   expect not tab.is_visible(notice)
 }

@@ -1,6 +1,6 @@
 // Whether the coach can be seen and used in a window that's short, or zoomed far in.
 import test_tabs { BoundingBox, BrowserTab, css }
-import ./helpers { answer, eyepiece, grain, open_lab, set }
+import ./helpers { answer, eyepiece, grain, open_lab, set, skip_to_step }
 
 with test_tabs
 
@@ -79,7 +79,7 @@ test "in every step, each part of the coach can come into sight whole, from 320 
   set_time_limit(3m)
   step = each(0..=4)
   tab = open_lab()
-  for key in ["n", "a", "a", "a"][..step] { tab.press(key) }
+  skip_to_step(tab, step)
   for width in [320, 447, 448, 600, 735, 736, 1200] {
     for height in [200, 300, 447, 448, 700] {
       tab.resize(width, height)

@@ -1,8 +1,8 @@
 import math { pi }
 import test_tabs { css }
 import ./helpers {
-  answer, careless, choose_slice, debrief_of, fill_of, first_grains, grain, measure, open_lab,
-  text_of,
+  answer, careless, choose_slice, debrief_of, download, fill_of, first_grains, grain, measure,
+  open_lab, text_of,
 }
 import ./rules/core { Core }
 import ./rules/golden
@@ -84,9 +84,7 @@ test "Undo takes back a reading of this slice, and of no other" {
 test "the page marks a saved notebook against the axes and sizes that its slice always has had" {
   core = each(Core.all)
   tab = debrief_of(core, careless(first_grains(90)))
-  tab.click("Download as CSV")
-  download = tab.downloads()[0].text()
-  rows = download.lines()
+  rows = download(tab)
   expect rows.size == 91
   for i, line in golden.first_slice(core) {
     [number, bearing, lean, area, ..] = line.split(',').list() else panic("the line is short")

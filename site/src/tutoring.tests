@@ -1,5 +1,7 @@
 import test_tabs { wait }
-import ./helpers { answer, ask, choose_core, grain, open_lab, set, start_tilt_test, text_of }
+import ./helpers {
+  answer, ask, choose_core, choose_slice, grain, open_lab, set, start_tilt_test, text_of,
+}
 import ./rules/core { Core }
 
 with test_tabs
@@ -83,8 +85,7 @@ test "the tutor puts a glow in the right direction down to step 1, if that was l
 test "the tutor says that either line will do, if a grain glows though step 1 was left at 0" {
   tab = open_lab()
   choose_core(tab, :deep)
-  tab.type("Slice", "2")
-  tab.press("enter")
+  choose_slice(tab, "2")
   start_tilt_test(tab, 68, 142)
   expect text_of(tab, ".level") == "Dark · 0"
   expect ask(tab)
