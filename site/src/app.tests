@@ -89,6 +89,19 @@ test "the guide has a picture of each pattern, with the marks that its words nam
   expect text_of(tab, ".example:has(.pole) p").ends_with("pole, marked by a cross.")
 }
 
+test "the guide gives the strengths of each example plot" {
+  tab = open_lab()
+  tab.click(role(:tab, "How it works"))
+  expect tab.texts(css(".example :is(h3, small)")) == [
+    "Cluster",
+    "Strengths here: 0.87, 0.08, 0.05",
+    "Girdle",
+    "Strengths here: 0.52, 0.48, 0.00",
+    "No clear pattern",
+    "Strengths here: 0.37, 0.33, 0.30",
+  ]
+}
+
 test "every screen fits a phone, where the stage stays in sight of the coach's buttons" {
   tab = open_with(:young, careless([1]))
   tab.resize(360, 740)

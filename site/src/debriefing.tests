@@ -4,6 +4,7 @@ import ./helpers {
   place_of, reading_at, set, start_tilt_test, store_readings, text_of,
 }
 import ./rules/axis { Axis }
+import ./rules/core { Core }
 import ./rules/reading { Reading }
 
 with test_tabs
@@ -128,6 +129,28 @@ test "choosing five large grains is exposed, and the repeated one counts once" {
     .ends_with("Here size has no bearing on lean, but in the deep ice it does.")
 }
 
+test "the card of true axes tells each core's story, and where size misleads" {
+  (core, grains, first_words, last_words) = each<(Core, List<Int>, Str, Str)>(
+    (
+      :deep,
+      [4, 18, 24, 25, 35, 45, 51, 62, 65, 67, 68, 73],
+      "The weight above has stood the old, small grains nearly upright.",
+      "Your grains truly lean 47° on average, and the whole slice 29°. Here size goes with lean, so choosing by size misleads.",
+    ),
+    (
+      :flowing,
+      [1, 2, 3],
+      "This ice has been stretched as it flowed.",
+      "Your grains truly lean 52° on average, and the whole slice 45°.",
+    ),
+  )
+
+  tab = debrief_of(core, careless(grains))
+  expect text_of(tab, ".fabric h2") == "What this ice is really like"
+  said = text_of(tab, ".fabric p")
+  expect said.starts_with(first_words) and said.ends_with(last_words)
+}
+
 test "other choices of grains get other findings" {
   (grains, title, thirds) = each(
     ([88, 77, 82, 48, 33], "You favored small grains", "5 | 0 | 0"),
@@ -215,6 +238,18 @@ test "the table and the download have one row for each grain" {
     "27,11.0,0,0,194,8,8,quarter_turn,1",
     "47,22.4,57,61,57,59,2,on_target,2",
   ]
+}
+
+test "the table starts with the largest error, and sorting it leaves the download in order" {
+  tab = debrief_of(:young, [
+    reading_at(47, Axis(57, 69)),
+    reading_at(1, Axis(33, 66)),
+    reading_at(9, Axis(128, 28)),
+  ])
+  expect text_of(tab, ".grains td:first-child") == "47 | 9 | 1"
+  tab.click("Width")
+  expect text_of(tab, ".grains td:first-child") == "9 | 1 | 47"
+  expect download(tab)[1..].map(line => line.cut(',').0) == ["1", "9", "47"]
 }
 
 test "measuring a grain again replaces its mistake, and adds no row" {

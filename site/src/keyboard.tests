@@ -1,4 +1,4 @@
-import test_tabs { BrowserTab, css, role }
+import test_tabs { BrowserTab, css, role, wait }
 import ./helpers { careless, choose_slice, eyepiece, measure, open_lab, open_with, text_of }
 import ./rules/slice { GrainNumber }
 
@@ -22,6 +22,18 @@ test "a grain can be measured with the keyboard alone" {
   tab.press("a")
   tab.press("d")
   expect tab.is_visible("Grain 1 is on the plot, at bearing 33°, lean 66°.")
+}
+
+test "S asks the tutor, and once step 1 is answered, N, P and R pick no other grain" {
+  tab = open_lab()
+  for key in ["n", "s"] { tab.press(key) }
+  wait(3s)
+  expect text_of(tab, ".turn-angle") == "327°"
+  expect text_of(tab, ".advice") == "This is as dark as it gets. Press “It's dark”."
+  for key in ["a", "n", "p", "r"] {
+    tab.press(key)
+    expect tab.is_visible("Grain 1") and tab.is_visible("Step 2 of 4")
+  }
 }
 
 test "the grain numbers wrap round" {

@@ -1,5 +1,5 @@
 // Grain 47's axis is at bearing 57 and leans by 59, so it runs left to right at a turn of 33.
-import test_tabs { css }
+import test_tabs { css, role }
 import ./helpers {
   answer, careless, eyepiece, first_grains, grain, measure, open_lab, open_with, place_of, set,
   text_of,
@@ -26,6 +26,27 @@ test "a student who does as the coach says sees what it describes, and records t
 
   expect text_of(tab, ".level").starts_with("Lit")
   expect place_of(tab, ".filters") == "rotate(45.0)"
+  answer(tab, "It shines")
+  expect tab.is_visible("Grain 47 is on the plot, at bearing 57°, lean 59°.")
+}
+
+test "README.md's first measurement goes as it says" {
+  tab = open_lab()
+  tab.click(grain(47))
+  expect tab.is_visible("Its light is traced here as you turn")
+  set(tab, "Turn", 33)
+  expect not tab.is_visible("Its light is traced here as you turn")
+  expect text_of(tab, ".level") == "Dark · 0"
+  answer(tab, "It's dark")
+
+  expect tab.is_visible("Its light is traced here as you tilt")
+  set(tab, "Tilt", 45)
+  expect text_of(tab, ".level") == "Dark · 0"
+  answer(tab, "It stays dark")
+
+  set(tab, "Tilt", 31)
+  expect text_of(tab, ".level") == "Dark · 0"
+  answer(tab, "It's dark")
   answer(tab, "It shines")
   expect tab.is_visible("Grain 47 is on the plot, at bearing 57°, lean 59°.")
 }
@@ -116,6 +137,16 @@ test "a second reading moves the grain's dot, and Undo brings the first one back
   expect place_of(tab, ".recorded") == "translate(58.4 -37.9)"
   tab.click("Undo last reading")
   expect tab.count(css(".recorded")) == 0
+}
+
+test "a measurement that's under way outlasts Undo and a look at the debrief" {
+  tab = open_with(:young, careless([1, 2]))
+  tab.click(grain(47))
+  answer(tab, "It's dark")
+  tab.click("Undo last reading")
+  for screen in ["Debrief", "Bench"] { tab.click(role(:tab, screen)) }
+  expect text_of(tab, ".count") == "1 grain" and tab.count(css(".recorded")) == 1
+  expect tab.is_visible("Grain 47") and tab.is_visible("Step 2 of 4")
 }
 
 test "the trace shows the meter's level at just the settings that were tried in this step" {

@@ -123,6 +123,12 @@ test "a tilt that goes past flat or past upright isn't blamed on the turn, from 
   expect said(tab) == tilt_was_out("grain {grain}")
 }
 
+test "across the rim, a bearing that's 3° from opposite is put down to step 1" {
+  tab = debrief_of(:young, [reading_at(19, Axis(136, 88))])
+  expect row(tab, 19) == "Off target | Bearing out by 3°, lean by 8° | 9°"
+  expect said(tab) == turn_was_out("grain 19")
+}
+
 test "bearings that are over 90° apart count through upright if the leans add up to 90° or less" {
   (grain, recorded, figures, sentence) = each(
     (27, Axis(17, 8), "Bearing out by 3°, lean by 16°", turn_was_out("grain 27")),

@@ -41,6 +41,16 @@ test "advice about one step isn't left on show in another" {
   expect text_of(tab, ".advice") == ""
 }
 
+test "the tutor sends back a student who skipped step 3, and then finds the tilt" {
+  tab = open_lab()
+  start_tilt_test(tab, 47, 33)
+  for label in ["It stays dark", "It's dark"] { answer(tab, label) }
+  expect ask(tab) == "The grain wasn't dark at this tilt. Go back to step 3."
+  answer(tab, "Back")
+  _ = ask(tab)
+  expect text_of(tab, ".tilt-angle") == "31°" and text_of(tab, ".level") == "Dark · 0"
+}
+
 test "the debrief says that the tutor helped" {
   tab = open_lab()
   tab.click(grain(47))
