@@ -38,9 +38,10 @@ There are three cores, each with 999 slices. The same core and number give every
 
 Under each "Off target" verdict, and no other, the debrief's table splits the error in two, as in "Bearing out by 6°, lean by 9°".
 
-- **The figures** are how far the recorded bearing is from the true one, the short way round, and how far the lean is. If either axis leans by 4° or less, the whole error is given as the lean's, as in "Lean out by 8°".
-- **They go by the nearer end** of the recorded axis, as the error does, since opposite ends are the same answer. So 133°, 88°, against a true 313°, 84°, is "Bearing out by 0°, lean by 8°".
-- **They count through upright** where the bearings are over 90° apart and the two leans add up to 90° or less. The bearing is then out by 180° less the gap, and the lean by the sum. So 17°, 8°, against a true 194°, 8°, is "Bearing out by 3°, lean by 16°". No lean is said to be out by over 90°.
+- **Lean alone.** If either axis leans by 4° or less, the whole error is given as the lean's, as in "Lean out by 8°".
+- **Through upright.** If the bearings are over 90° apart and the two leans add up to 90° or less, the bearing is out by 180° less the gap, and the lean by the sum. So 17°, 8°, against a true 194°, 8°, is "Bearing out by 3°, lean by 16°".
+- **Across the rim.** If the recorded axis's lower end is nearer the truth than its upper end, the figures go by that end, as the error does. So 133°, 88°, against a true 313°, 84°, is "Bearing out by 0°, lean by 8°".
+- **Direct.** Otherwise the figures are the gap between the bearings, the short way round, and the gap between the leans. No lean is said to be out by over 90°.
 - **The step** is step 1, the turn, if the bearing is out by 3° or more, even if the lean is further out. On a true lean of exactly 5°, that's 4° or more, since the meter still reads 0 at 3°. Otherwise it's step 3, the tilt. The debrief has a sentence for each step that has grains, with step 1 first.
 
 Where both steps were out, only one is named.

@@ -39,26 +39,45 @@ fn split(recorded: Axis, truth: Axis, error: Lean) -> Miss {
   // No two axes are further apart than this.
   claim 0 <= result.lean <= 90
 
-  if min(recorded.lean, truth.lean) < least_lean_with_direction {
-    return Miss { bearing: none, lean: error }
-  }
-
-  clockwise = (recorded.bearing - truth.bearing).floor_mod(360)
-  apart = min(clockwise, 360 - clockwise)
-  from_opposite = 180 - apart
-
-  // A tilt that goes past upright reverses the bearing.
+  apart = bearings_apart(recorded, truth)
   leans = recorded.lean + truth.lean
-  if apart > 90 and leans <= 90 { return Miss { bearing: from_opposite, lean: leans } }
-
-  // Opposite ends are one answer, so the figures go by the nearer end, as the error does. After a
-  // good turn, that can only be the end across the rim.
-  was_good_turn = from_opposite < least_poor_turn(truth)
-  if apart > 90 and (was_good_turn or recorded.is_across_rim_from(truth)) {
-    return Miss { bearing: from_opposite, lean: 180 - leans }
+  match way_between(recorded, truth) {
+    :lean_alone => Miss { bearing: none, lean: error }
+    :direct => Miss { bearing: apart, lean: (recorded.lean - truth.lean).abs() }
+    :through_upright => Miss { bearing: 180 - apart, lean: leans }
+    :across_rim => Miss { bearing: 180 - apart, lean: 180 - leans }
   }
+}
 
-  Miss { bearing: apart, lean: (recorded.lean - truth.lean).abs() }
+// How the figures get from the recorded axis to the true one. README.md has these four cases, under
+// the same names.
+type Way =
+  // One of the axes is too nearly upright to have a bearing.
+  | lean_alone
+  // From one upper end to the other.
+  | direct
+  // The tilt went past upright, so the axis leans over to the opposite bearing.
+  | through_upright
+  // The tilt went past flat, so it's the recorded axis's lower end that's nearer the truth.
+  | across_rim
+
+fn way_between(recorded: Axis, truth: Axis) -> Way {
+  if min(recorded.lean, truth.lean) < least_lean_with_direction { return :lean_alone }
+  apart = bearings_apart(recorded, truth)
+  if apart <= 90 { return :direct }
+  if recorded.lean + truth.lean <= 90 { return :through_upright }
+  if apart >= nearly_opposite or recorded.is_across_rim_from(truth) { :across_rim } else { :direct }
+}
+
+// If two bearings are this far apart, and the leans add up to over 90°, the nearer end is always
+// across the rim. So this changes no figure, which miss.tests checks for every two leans. It's here
+// for only_a_poor_turn_is_blamed, since the prover can't follow the cosines in is_across_rim_from.
+const nearly_opposite = 177
+
+// The short way round, from 0 to 180.
+fn bearings_apart(recorded: Axis, truth: Axis) -> Int {
+  clockwise = (recorded.bearing - truth.bearing).floor_mod(360)
+  min(clockwise, 360 - clockwise)
 }
 
 // A poor turn spoils the later steps, so it's named even if the lean is further out.

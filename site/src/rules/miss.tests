@@ -48,37 +48,59 @@ test "the lean is counted through upright where the bearings are over 90° apart
   expect outcome(Axis(90, 30), Axis(0, 28)) == (90, 2, :turn)
 }
 
-// Going round by the bearing and then over by the lean has to cover the error. Each is rounded.
-test "the two figures account for the error, for every two leans and every gap in bearing" {
+// A recorded axis and a true one, with what the sweeps below work out for themselves.
+data Pair { recorded: Axis, truth: Axis, apart: Int, leans: Int }
+
+// Gives every two leans that have a bearing, at every gap in bearing.
+fn for_every_pair(check: fn(Pair)) {
   for true_lean in 5..=flattest_lean {
     truth = Axis(200, true_lean)
     for lean in 5..=90 {
       for bearing in 0..360 {
         recorded = Axis(bearing, lean)
-        (found, error) = (between(recorded, truth), recorded.angle_to(truth))
-        round = found.bearing else panic("there's no bearing")
-        expect 0 <= found.lean and error <= found.lean + round
-        (apart, leans) = (180 - ((recorded.bearing - 200).abs() - 180).abs(), lean + true_lean)
-
-        // After a poor turn, the way through upright is longer than the shortest.
-        if 90 < apart < 178 and leans <= 90 {
-          expect error <= found.lean
-        } else {
-          expect found.lean <= error
-        }
-
-        if apart > 90 and leans > 90 {
-          is_across = recorded.is_across_rim_from(truth)
-          expect (round, found.lean)
-            == if is_across {
-              (180 - apart, 180 - leans)
-            } else {
-              (apart, (lean - true_lean).abs())
-            }
-        }
+        apart = 180 - ((recorded.bearing - 200).abs() - 180).abs()
+        check(Pair { recorded, truth, apart, leans: lean + true_lean })
       }
     }
   }
+}
+
+// Going round by the bearing and then over by the lean has to cover the error. Each is rounded.
+test "the two figures account for the error, for every two leans and every gap in bearing" {
+  for_every_pair(pair => {
+    found = between(pair.recorded, pair.truth)
+    round = found.bearing else panic("there's no bearing")
+    expect 0 <= found.lean and pair.recorded.angle_to(pair.truth) <= found.lean + round
+  })
+}
+
+// The way through upright is the shortest only between opposite bearings. Up to this many degrees
+// from opposite, it's longer by too little to show in whole degrees.
+const as_good_as_opposite = 2
+
+test "the lean is out by no more than the error, unless it's counted the long way through upright" {
+  for_every_pair(pair => {
+    (found, error) = (between(pair.recorded, pair.truth), pair.recorded.angle_to(pair.truth))
+    if 90 < pair.apart < 180 - as_good_as_opposite and pair.leans <= 90 {
+      expect error <= found.lean
+    } else {
+      expect found.lean <= error
+    }
+  })
+}
+
+// This goes by the angles alone, so it also shows that nearly_opposite changes no figure.
+test "where the bearings' gap and the leans' sum are both over 90°, the figures go by the nearer end" {
+  for_every_pair(pair => {
+    if pair.apart <= 90 or pair.leans <= 90 { return }
+    found = between(pair.recorded, pair.truth)
+    expect found
+      == if pair.recorded.is_across_rim_from(pair.truth) {
+        Miss { bearing: 180 - pair.apart, lean: 180 - pair.leans }
+      } else {
+        Miss { bearing: pair.apart, lean: (pair.recorded.lean - pair.truth.lean).abs() }
+      }
+  })
 }
 
 // Here it's the meter that says whether the turn was right, and not the angles that split goes by.
