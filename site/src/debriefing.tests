@@ -43,12 +43,12 @@ test "the debrief counts each grain once, and explains each kind of mistake" {
 
 test "the plot joins each grain's latest reading to its true axis" {
   tab = debrief_of(:young, mixed_work)
-  expect tab.count(css(".comparison")) == 5
-  expect tab.count(css(".comparison.quarter_turn")) == 2
-  expect tab.count(css(".comparison.quarter_turn:is([data-mark='1'], [data-mark='27'])")) == 2
+  expect tab.count(css(".marked-reading")) == 5
+  expect tab.count(css(".marked-reading.quarter_turn")) == 2
+  expect tab.count(css(".marked-reading.quarter_turn:is([data-mark='1'], [data-mark='27'])")) == 2
 
   // Grains 1 and 27 were both recorded upright, and 19 just beside them, so only 1 is numbered.
-  expect text_of(tab, ".comparison text") == "1 | 25"
+  expect text_of(tab, ".marked-reading text") == "1 | 25"
 
   // A lean of 66° is 77.0 from the middle, and one of 61° is 71.8.
   expect place_of(tab, "[data-mark='1'] .answer") == "translate(0.0 0.0)"
@@ -114,10 +114,10 @@ test "a student who rightly says that a grain shines is sent to the step that we
 // The five ranks add up to 420, which is 94.4% of five times 89. The leans add up to 297.
 test "choosing five large grains is exposed, and the repeated one counts once" {
   tab = debrief_of(:young, mixed_work)
-  expect text_of(tab, ".choice h2") == "You favored large grains"
+  expect text_of(tab, ".grain-sizes h2") == "You favored large grains"
   expect text_of(tab, ".thirds strong") == "0 | 0 | 5"
   expect (tab.attribute(css(".thirds .bar:nth-child(8) span"), "style") else "").contains("100%")
-  expect text_of(tab, ".choice p").starts_with(figure_of(94))
+  expect text_of(tab, ".grain-sizes p").starts_with(figure_of(94))
   expect text_of(tab, ".leans")
     .starts_with("Your grains truly lean 59° on average, and the whole slice 57°.")
   expect tab.count(css(".cell.skipped")) == 85
@@ -146,8 +146,8 @@ test "the card of true axes tells each core's story, and where size misleads" {
   )
 
   tab = debrief_of(core, careless(grains))
-  expect text_of(tab, ".fabric h2") == "What this ice is really like"
-  said = text_of(tab, ".fabric p")
+  expect text_of(tab, ".true-axes h2") == "What this ice is really like"
+  said = text_of(tab, ".true-axes p")
   expect said.starts_with(first_words) and said.ends_with(last_words)
 }
 
@@ -159,7 +159,7 @@ test "other choices of grains get other findings" {
   )
 
   tab = debrief_of(:young, careless(grains))
-  expect text_of(tab, ".choice h2") == title
+  expect text_of(tab, ".grain-sizes h2") == title
   expect text_of(tab, ".thirds strong") == thirds
 }
 
@@ -180,8 +180,8 @@ test "each finding about size has a figure that bears it out, in which a grain c
   )
 
   tab = debrief_of(:young, careless(grains))
-  expect text_of(tab, ".choice h2") == title
-  expect text_of(tab, ".choice p").starts_with(figure_of(percent))
+  expect text_of(tab, ".grain-sizes h2") == title
+  expect text_of(tab, ".grain-sizes p").starts_with(figure_of(percent))
   expect not tab.screen().contains("times the area")
 }
 
@@ -194,7 +194,7 @@ test "either preference, and no other finding, ends by allowing for luck" {
   )
 
   luck = "If you did pick at random, this was luck, which does it about one time in twenty."
-  said = text_of(debrief_of(:young, careless(grains)), ".choice p")
+  said = text_of(debrief_of(:young, careless(grains)), ".grain-sizes p")
   expect if is_preference { said.ends_with(luck) } else { not said.contains(luck) }
 }
 
@@ -209,7 +209,7 @@ test "the map's key names each color that's on the map, and no other" {
   )
 
   tab = debrief_of(:young, notebook)
-  expect text_of(tab, ".choice .legend li") == names
+  expect text_of(tab, ".grain-sizes .legend li") == names
 
   // A class gives its color to both the grains and their swatch.
   for (class, name) in [
@@ -220,7 +220,7 @@ test "the map's key names each color that's on the map, and no other" {
     ("skipped", "Not measured"),
   ] {
     is_on_map = tab.count(css(".cell.{class}")) > 0
-    expect text_of(tab, ".choice li:has(.key.{class})") == if is_on_map { name } else { "" }
+    expect text_of(tab, ".grain-sizes li:has(.key.{class})") == if is_on_map { name } else { "" }
   }
 }
 
@@ -290,6 +290,6 @@ test "a grain's number is left out just where it would print over a lower one" {
     reading_at(21, axes[1]),
   ])
   tab.click("See the debrief")
-  expect text_of(tab, ".comparison text") == numbers
-  expect tab.count(css(".comparison")) == 3 and tab.count(css("tbody .verdict")) == 3
+  expect text_of(tab, ".marked-reading text") == numbers
+  expect tab.count(css(".marked-reading")) == 3 and tab.count(css("tbody .verdict")) == 3
 }

@@ -13,8 +13,8 @@ fn drawn(tab: BrowserTab) -> List<Text?> {
     place_of(tab, ".slice"),
     place_of(tab, ".highlight .across"),
     place_of(tab, ".highlight .along"),
-    tab.attribute(css(".choice.across"), "d"),
-    tab.attribute(css(".choice.along"), "d"),
+    tab.attribute(css(".candidate-line.across"), "d"),
+    tab.attribute(css(".candidate-line.along"), "d"),
   ]
 }
 

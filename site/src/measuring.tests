@@ -107,8 +107,8 @@ test "the plot shows the two lines, then the two candidates, and a click records
   tab.click(grain(47))
   set(tab, "Turn", 33)
   answer(tab, "It's dark")
-  expect tab.attribute(css(".choice.across"), "d") == "M83.9 -54.5L-83.9 54.5"
-  expect tab.attribute(css(".choice.along"), "d") == "M54.5 83.9L-54.5 -83.9"
+  expect tab.attribute(css(".candidate-line.across"), "d") == "M83.9 -54.5L-83.9 54.5"
+  expect tab.attribute(css(".candidate-line.along"), "d") == "M54.5 83.9L-54.5 -83.9"
   expect place_of(tab, ".highlight .across").ends_with("rotate(57)")
   expect place_of(tab, ".highlight .along").ends_with("rotate(147)")
 
@@ -173,6 +173,6 @@ test "a random pick goes to a grain that hasn't been measured, until there are n
   expect tab.is_disabled("Pick one at random")
 
   tab.click("See the debrief")
-  expect text_of(tab, ".choice h2") == "No clear preference for size"
+  expect text_of(tab, ".grain-sizes h2") == "No clear preference for size"
   expect text_of(tab, ".thirds strong") == "30 | 30 | 30"
 }

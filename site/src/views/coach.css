@@ -23,7 +23,7 @@ header .muted { flex: 1; text-align: end }
 .answers { display: flex; gap: 0.5rem }
 .answers button { flex: 1; min-height: 2.6rem; font-weight: 600 }
 
-/* The two answers have the colors of the two choices that are drawn on the slice and the plot. */
+/* The two answers have the colors of the two candidates that are drawn on the slice and the plot. */
 .answers .second { background: var(--amber); color: #2a1a00 }
 .answers .second:hover { background: #ffd48f }
 

@@ -3,13 +3,13 @@ import ../archive
 import ../rules/marking { Mark }
 import ../screens
 import ../rules/sampling
-import ./choice { Choice }
 import ./clicks
-import ./fabric { Fabric }
 import ./fabric_table { FabricTable }
 import ./findings
+import ./grain_sizes { GrainSizes }
 import ./grain_table { GrainTable }
 import ./mistakes { Mistakes }
+import ./true_axes { TrueAxes }
 
 pub view Debrief() {
   live marks = marking.mark_all(archive.slice, archive.readings)
@@ -45,8 +45,8 @@ view Results(marks: List<Mark>) {
   </header>
   <div class="cards">
     <Mistakes marks={marks}/>
-    <Choice marks={marks} sample={@sample}/>
-    <Fabric marks={marks} sample={@sample}/>
+    <GrainSizes marks={marks} sample={@sample}/>
+    <TrueAxes marks={marks} sample={@sample}/>
   </div>
   <FabricTable/>
   <GrainTable marks={marks}/>

@@ -1,4 +1,4 @@
-// A fabric's direction on the plot. Readings and choices are round or dashed, so these aren't.
+// A fabric's direction on the plot. Readings and candidates are round or dashed, so these aren't.
 import ../rules/fabric { Pattern }
 import ../rules/net
 import ./drawing

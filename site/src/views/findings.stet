@@ -110,14 +110,14 @@ pub fn out_by(found: Miss) -> Text {
   "Bearing out by {bearing}°, lean by {found.lean}°"
 }
 
-pub table choice_title(preference: Preference) -> Str {
+pub table sizes_title(preference: Preference) -> Str {
   :too_few => "Too few to judge your choice"
   :large   => "You favored large grains"
   :small   => "You favored small grains"
   :even    => "No clear preference for size"
 }
 
-pub fn choice(sample: Sample) -> Text {
+pub fn sizes(sample: Sample) -> Text {
   figure = "On average, your grains are larger than {sample.percentile}% of the slice's other grains. A fair pick gives about 50%."
   remark = match sample.preference {
     :too_few => "It takes {sampling.fewest_to_judge} grains to tell a habit from luck."
@@ -141,11 +141,11 @@ pub fn story(core: Core) -> Str {
 
 pub fn leans(core: Core, sample: Sample) -> Text {
   (chosen, all) = (sample.chosen_lean.to_fixed(0), sample.slice_lean.to_fixed(0))
-  comparison = "Your grains truly lean {chosen}° on average, and the whole slice {all}°."
-  if sample.preference is not (:large | :small) { return comparison }
+  averages = "Your grains truly lean {chosen}° on average, and the whole slice {all}°."
+  if sample.preference is not (:large | :small) { return averages }
   if core == :deep {
-    return "{comparison} Here size goes with lean, so choosing by size misleads."
+    return "{averages} Here size goes with lean, so choosing by size misleads."
   }
 
-  "{comparison} Here size has no bearing on lean, but in the deep ice it does."
+  "{averages} Here size has no bearing on lean, but in the deep ice it does."
 }

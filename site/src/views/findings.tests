@@ -98,7 +98,7 @@ test "for a pick of any size, the figure is right, and never goes against the fi
       chosen = rng.sample(by_area[low..high], count)
       sample = sampling.assess(slice, chosen)
       percent = percent_by_areas(slice, chosen)
-      expect choice(sample).starts_with("On average, your grains are larger than {percent}% of")
+      expect sizes(sample).starts_with("On average, your grains are larger than {percent}% of")
       if sample.preference == :large { expect percent > 50 }
       if sample.preference == :small { expect percent < 50 }
       findings_seen.add(sample.preference)

@@ -1,4 +1,4 @@
-.comparison { color: var(--verdict) }
+.marked-reading { color: var(--verdict) }
 path { fill: none; stroke: currentColor; stroke-dasharray: 2 2 }
 .truth { fill: none; stroke: currentColor }
 .answer { fill: currentColor }

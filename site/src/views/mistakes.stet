@@ -13,7 +13,7 @@ pub view Mistakes(marks: List<Mark>) {
     <h2>{findings.mistakes_title(marks)}</h2>
     <Plot label="Your readings, each joined to its true axis">
       for mark in marks key mark.grain.number {
-        <Comparison mark={mark} is_numbered={@numbered.has(mark.grain.number)}/>
+        <MarkedReading mark={mark} is_numbered={@numbered.has(mark.grain.number)}/>
       }
     </Plot>
     <ul class="legend">
@@ -33,10 +33,11 @@ pub view Mistakes(marks: List<Mark>) {
   </section>
 }
 
-view Comparison(mark: Mark, is_numbered: Bool) {
+// A reading's dot, joined to the ring of its true axis.
+view MarkedReading(mark: Mark, is_numbered: Bool) {
   live route = net.route(mark.reading.axis(), mark.grain.axis)
 
-  <g class="comparison {mark.verdict.name}" data-mark={mark.grain.number}>
+  <g class="marked-reading {mark.verdict.name}" data-mark={mark.grain.number}>
     <path d={@route.map(piece => drawing.line_through(piece, plot.radius)).join("")}/>
     <circle class="truth" r="4.4" transform={plot.placement(mark.grain.axis)}/>
     <g class="answer" transform={plot.placement(mark.reading.axis())}>

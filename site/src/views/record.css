@@ -15,7 +15,7 @@ footer { display: flex; justify-content: space-between; margin: 0 -0.5rem -0.4re
 .recorded { fill: #e8f3fa; stroke: var(--well); stroke-width: 0.8 }
 .latest { animation: land 0.9s ease-out }
 
-.choice { stroke: #c5d5e2; stroke-width: 1.4; stroke-dasharray: 4 3 }
+.candidate-line { stroke: #c5d5e2; stroke-width: 1.4; stroke-dasharray: 4 3 }
 .across, .upright { stroke: var(--ice); color: var(--ice) }
 .along, .flat { stroke: var(--amber); color: var(--amber) }
 .candidate { fill: var(--well); stroke-width: 1.6 }

@@ -1,4 +1,4 @@
-// The student's own plot, which also shows the choices that are open in a measurement.
+// The student's own plot, which also shows the candidates for the axis in a measurement.
 import icons { Icon }
 import widgets/dialog
 import ../archive
@@ -47,7 +47,7 @@ pub view Record() {
         />
       }
       if archive.own_fabric is some(found) { <FabricMarks pattern={found.pattern}/> }
-      <Choices/>
+      <Candidates/>
     </Plot>
     <p class="muted">
       "Each dot is one axis, seen from above: upright in the middle, and lying flat at the rim."
@@ -85,17 +85,18 @@ pub view Record() {
   </section>
 }
 
-view Choices() {
+// The lines that the axis may lie along, and then the two places on one of them where it may be.
+view Candidates() {
   live across = reading.bearing_across(lab.bench.turn)
 
   match lab.bench.step {
     :exploring | :darkening => {}
     :testing => {
-      <path class="choice across" d={plot.diameter(@across)}/>
-      <path class="choice along" d={plot.diameter(@across + 90)}/>
+      <path class="candidate-line across" d={plot.diameter(@across)}/>
+      <path class="candidate-line along" d={plot.diameter(@across + 90)}/>
     }
     :sloping | :deciding => {
-      <path class="choice" d={plot.diameter(@across)}/>
+      <path class="candidate-line" d={plot.diameter(@across)}/>
       <Candidate stance={:upright} answer={:upright}/>
       <Candidate stance={:flat} answer={:flat}/>
     }

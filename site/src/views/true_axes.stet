@@ -5,8 +5,8 @@ import ../rules/sampling { Sample }
 import ./findings
 import ./plot { Plot }
 
-pub view Fabric(marks: List<Mark>, sample: Sample) {
-  <section class="panel fabric">
+pub view TrueAxes(marks: List<Mark>, sample: Sample) {
+  <section class="panel true-axes">
     <h2>"What this ice is really like"</h2>
     <Plot label="The true axis of every grain">
       for grain in archive.slice.grains {

@@ -1,4 +1,4 @@
-// The debrief's card about which grains the student chose.
+// The debrief's card about the sizes of the grains that the student chose.
 import ../archive
 import ../rules/marking { Mark, Verdict }
 import ../rules/sampling { Sample }
@@ -8,9 +8,9 @@ import ./findings
 
 const map_radius = 100.0
 
-pub view Choice(marks: List<Mark>, sample: Sample) {
-  <section class="panel choice">
-    <h2>{findings.choice_title(sample.preference)}</h2>
+pub view GrainSizes(marks: List<Mark>, sample: Sample) {
+  <section class="panel grain-sizes">
+    <h2>{findings.sizes_title(sample.preference)}</h2>
     <svg viewBox="-118 -116 236 232" role="img" aria-label="The slice, with your grains filled in">
       <path class="notch" d="M0 -101 l-4.5 -11 h9 z"/>
       for grain in archive.slice.grains {
@@ -40,6 +40,6 @@ pub view Choice(marks: List<Mark>, sample: Sample) {
         <strong>"{count}"</strong>
       }
     </div>
-    <p>{findings.choice(sample)}</p>
+    <p>{findings.sizes(sample)}</p>
   </section>
 }
