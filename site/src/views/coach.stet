@@ -7,9 +7,9 @@ import ../rules/optics
 import ../rules/pose { Pose }
 import ../rules/slice { Grain }
 import ./clicks { is_single }
+import ./coach_wording
 import ./dial { DialControl }
 import ./meter { Meter }
-import ./wording
 
 pub view Coach() {
   <section class="panel coach" aria-label="Measurement" tabindex="-1">
@@ -21,7 +21,7 @@ view Exploring() {
   if archive.readings.last() is some(reading) {
     <h2>"Pick your next grain"</h2>
     <p role="status">
-      "Grain {reading.grain} is on the plot, at {wording.direction(reading.axis())}."
+      "Grain {reading.grain} is on the plot, at {coach_wording.direction(reading.axis())}."
     </p>
     <p>"Click any grain. If it has a dot, your new reading will replace the old one."</p>
   } else {
@@ -62,11 +62,11 @@ view Measuring(grain: Grain) {
     for number in 1..=4 { <span class.reached={number <= Int(@step)}></span> }
   </div>
   <div class="instruction" aria-live="polite">
-    <h2>{wording.title(@step)}</h2>
+    <h2>{coach_wording.title(@step)}</h2>
     if lab.advice is some(advice) {
-      <p class="advice">{wording.advice(advice)}</p>
+      <p class="advice">{coach_wording.advice(advice)}</p>
     } else {
-      <p>{wording.instruction(@step)}</p>
+      <p>{coach_wording.instruction(@step)}</p>
       if @step == :testing { <Glow grain={grain}/> }
     }
   </div>
@@ -88,7 +88,7 @@ view Glow(grain: Grain) {
   // Step 2 can't turn the stage, so this is the meter's level at the turn where step 1 was left.
   live left_at = optics.level(grain.axis, Pose { turn: F64(lab.bench.turn) })
 
-  <p class="glow" class.doubtful={@left_at > 0}>{wording.glow(@left_at)}</p>
+  <p class="glow" class.doubtful={@left_at > 0}>{coach_wording.glow(@left_at)}</p>
 }
 
 view Answers(step: Step) {
@@ -99,7 +99,7 @@ view Answers(step: Step) {
         class.second={answer is :lit_up | :flat}
         on.click={if is_single(event) { lab.give(answer) }}
       >
-        {wording.label(answer)}
+        {coach_wording.label(answer)}
       </button>
     }
   </div>

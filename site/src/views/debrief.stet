@@ -4,8 +4,8 @@ import ../rules/marking { Mark }
 import ../screens
 import ../rules/sampling
 import ./clicks
+import ./debrief_wording
 import ./fabric_table { FabricTable }
-import ./findings
 import ./grain_sizes { GrainSizes }
 import ./grain_table { GrainTable }
 import ./mistakes { Mistakes }
@@ -40,8 +40,8 @@ view Results(marks: List<Mark>) {
   live sample = sampling.assess(archive.slice, marks.map(mark => mark.grain))
 
   <header>
-    <h2>{findings.headline(marks)}</h2>
-    <p class="basis">{findings.basis(marks)}</p>
+    <h2>{debrief_wording.headline(marks)}</h2>
+    <p class="basis">{debrief_wording.basis(marks)}</p>
   </header>
   <div class="cards">
     <Mistakes marks={marks}/>

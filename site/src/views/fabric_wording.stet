@@ -3,7 +3,7 @@ import ../rules/comparison { Comparison }
 import ../rules/core { Core }
 import ../rules/fabric { Pattern }
 import ../rules/strengths { Strengths }
-import ./wording
+import ./coach_wording
 
 pub const too_few: Text = "It takes {fabric.fewest_grains} grains to work out the fabric."
 pub const why_unclear: Text = "The axes may point every way, or you may need more grains."
@@ -25,8 +25,8 @@ pub fn name(pattern: Pattern) -> Str {
 pub fn direction(pattern: Pattern) -> Text? {
   match pattern {
     :unclear => none
-    :cluster(main_axis) => "Main axis: {wording.direction(main_axis)}"
-    :girdle(pole) => "Pole: {wording.direction(pole)}"
+    :cluster(main_axis) => "Main axis: {coach_wording.direction(main_axis)}"
+    :girdle(pole) => "Pole: {coach_wording.direction(pole)}"
   }
 }
 

@@ -3,14 +3,14 @@ import ../archive
 import ../rules/marking { Mark, Verdict }
 import ../rules/sampling { Sample }
 import ../rules/slice { SizeClass }
+import ./debrief_wording
 import ./drawing
-import ./findings
 
 const map_radius = 100.0
 
 pub view GrainSizes(marks: List<Mark>, sample: Sample) {
   <section class="panel grain-sizes">
-    <h2>{findings.sizes_title(sample.preference)}</h2>
+    <h2>{debrief_wording.sizes_title(sample.preference)}</h2>
     <svg viewBox="-118 -116 236 232" role="img" aria-label="The slice, with your grains filled in">
       <path class="notch" d="M0 -101 l-4.5 -11 h9 z"/>
       for grain in archive.slice.grains {
@@ -40,6 +40,6 @@ pub view GrainSizes(marks: List<Mark>, sample: Sample) {
         <strong>"{count}"</strong>
       }
     </div>
-    <p>{findings.sizes(sample)}</p>
+    <p>{debrief_wording.sizes(sample)}</p>
   </section>
 }

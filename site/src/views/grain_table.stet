@@ -9,7 +9,7 @@ import ../rules/miss
 import ../rules/slice { GrainNumber }
 import ../screens
 import ./clicks
-import ./findings
+import ./debrief_wording
 
 data Row {
   grain: GrainNumber,
@@ -36,7 +36,7 @@ fn row_of(mark: Mark) -> Row {
     true_lean: mark.grain.axis.lean,
     error: mark.error,
     verdict: mark.verdict,
-    out_by: miss.of(mark).map(findings.out_by),
+    out_by: miss.of(mark).map(debrief_wording.out_by),
     tries: mark.tries,
   }
 }

@@ -2,15 +2,15 @@
 import ../rules/marking { Mark, Verdict }
 import ../rules/net
 import ../rules/numbering
+import ./debrief_wording
 import ./drawing
-import ./findings
 import ./plot { Plot }
 
 pub view Mistakes(marks: List<Mark>) {
   live numbered = numbering.numbered(marks)
 
   <section class="panel mistakes">
-    <h2>{findings.mistakes_title(marks)}</h2>
+    <h2>{debrief_wording.mistakes_title(marks)}</h2>
     <Plot label="Your readings, each joined to its true axis">
       for mark in marks key mark.grain.number {
         <MarkedReading mark={mark} is_numbered={@numbered.has(mark.grain.number)}/>
@@ -26,7 +26,7 @@ pub view Mistakes(marks: List<Mark>) {
       </small>
     }
     for verdict in Verdict.all key verdict.name {
-      if findings.explanation(marks, verdict) is some(text) {
+      if debrief_wording.explanation(marks, verdict) is some(text) {
         <p class="finding {verdict.name}">{text}</p>
       }
     }

@@ -2,7 +2,7 @@
 import ../archive
 import ../rules/marking { Mark }
 import ../rules/sampling { Sample }
-import ./findings
+import ./debrief_wording
 import ./plot { Plot }
 
 pub view TrueAxes(marks: List<Mark>, sample: Sample) {
@@ -22,7 +22,7 @@ pub view TrueAxes(marks: List<Mark>, sample: Sample) {
       <li><span class="key chosen"></span>"Grains you chose"</li>
       <li><span class="key others"></span>"The rest, by size"</li>
     </ul>
-    <p>{findings.story(archive.core)}</p>
-    <p class="leans">{findings.leans(archive.core, sample)}</p>
+    <p>{debrief_wording.story(archive.core)}</p>
+    <p class="leans">{debrief_wording.leans(archive.core, sample)}</p>
   </section>
 }
