@@ -1,6 +1,7 @@
 import widgets/dialog
 import widgets/tabs
 import ./archive
+import ./damage
 import ./keys
 import ./rules/shelf
 import ./screens { Screen }
@@ -32,7 +33,7 @@ view Page() {
       <SlicePicker/>
     </header>
     <main>
-      if archive.is_damaged {
+      if damage.has_left_out_readings {
         <div class="alert warning" role="alert">
           "Some of your saved readings couldn't be read, so they've been left out."
         </div>

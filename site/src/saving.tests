@@ -126,3 +126,13 @@ test "the notice shows on every screen just when something saved is left out, un
   record_next_grain(tab)
   expect not tab.is_visible(notice)
 }
+
+test "an earlier version's text counts for the notice only while today's has never been saved" {
+  sound = one_bad_reading.replace("91", "90")
+  (earlier, today) = (each(one_bad_reading, sound[..]), each(one_bad_reading, sound[..]))
+  tab = open_lab()
+  tab.store(:local, "notebooks", earlier)
+  tab.store(:unsent, "notebooks", today)
+  tab.reload()
+  expect tab.is_visible(notice) == (today != sound)
+}
