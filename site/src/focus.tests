@@ -1,5 +1,4 @@
-// A click leaves the focus on its control, where Enter, Space and the arrow keys would go on to
-// act.
+// What Enter, Space and the arrows do after one of the bench's keys.
 import test_tabs
 import ./helpers { buttons_in, open_lab, start_again, text_of }
 import ./keys

@@ -1,6 +1,7 @@
 // The bench's keyboard shortcuts.
 import widgets/shortcuts { Command }
 import ./archive
+import ./focus
 import ./lab
 import ./rules/slice { grain_count }
 
@@ -28,6 +29,14 @@ pub fn press(event: KeyEvent) {
 
   // A key that's held down keeps the stage moving, but mustn't race through the steps.
   if event.repeat and chosen is not :nudge(_) { return }
+  carry_out(chosen)
+
+  // A key picks no grain once step 1 has been answered.
+  has_picked_grain = chosen is :step_grain(_) | :random and lab.bench.step == :darkening
+  focus.after_key(has_picked_grain)
+}
+
+fn carry_out(chosen: Action) {
   match chosen {
     :nudge(degrees) => lab.nudge(lab.bench.main_dial(), degrees)
     :answer(index) => if lab.bench.step.answers().get(index) is some(answer) { lab.give(answer) }
@@ -37,15 +46,6 @@ pub fn press(event: KeyEvent) {
     :back => lab.go_back()
     :cancel => lab.cancel()
   }
-
-  // Enter, Space and the arrows mustn't go on to press whatever was clicked before. Someone who has
-  // tabbed to one of the coach's own controls keeps it until they pick another grain.
-  has_picked = chosen is :step_grain(_) | :random and lab.bench.step == :darkening
-  if has_picked or is_on_button_outside_coach() { Window.focus("slice") }
-}
-
-fn is_on_button_outside_coach() -> Bool {
-  not Window.find("button:focus:not(.coach *)", "").is_empty()
 }
 
 fn step_grain(by: Int) {

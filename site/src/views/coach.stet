@@ -1,6 +1,7 @@
 // The panel that leads a student through each measurement.
 import icons { Icon }
 import ../archive
+import ../focus
 import ../lab
 import ../rules/bench { Step }
 import ../rules/optics
@@ -12,7 +13,7 @@ import ./dial { DialControl }
 import ./meter { Meter }
 
 pub view Coach() {
-  <section class="panel coach" aria-label="Measurement" tabindex="-1">
+  <section id={focus.coach_id} class="panel coach" aria-label="Measurement" tabindex="-1">
     if lab.grain is some(grain) { <Measuring grain={grain}/> } else { <Exploring/> }
   </section>
 }

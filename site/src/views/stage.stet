@@ -1,5 +1,6 @@
 // The slice on its stage, as it's seen through the filters.
 import ../archive
+import ../focus
 import ../lab
 import ../rules/optics
 import ../rules/reading
@@ -49,7 +50,7 @@ pub view Stage() {
 
   <div class="stage {lab.bench.step.name}">
     <svg
-      id="slice"
+      id={focus.slice_id}
       tabindex="-1"
       viewBox="-310 -310 620 620"
       role="img"
