@@ -52,7 +52,7 @@ view Page() {
       </div>
     }
     // The question is asked over the slice, and its buttons' clicks aren't heard out here.
-    <div on.pointerup={clicks.shield(event)}><dialog.ConfirmDialog/></div>
+    <div on.pointerup={clicks.shield_spot(event)}><dialog.ConfirmDialog/></div>
     <Shield/>
   </div>
 }

@@ -7,7 +7,7 @@ import ../rules/bench { Step }
 import ../rules/optics
 import ../rules/pose { Pose }
 import ../rules/slice { Grain }
-import ./clicks { is_single }
+import ./clicks
 import ./coach_wording
 import ./dial { DialControl }
 import ./meter { Meter }
@@ -36,11 +36,13 @@ view Exploring() {
   }
   <DialControl dial={:turn}/>
   <DialControl dial={:tilt}/>
+
+  // This takes the place of step 4's answers, and its own place may go to the slice or the slider.
   <button
     disabled={lab.unmeasured.is_empty()}
     on.click={
-      if is_single(event) {
-        clicks.shield(event)
+      if clicks.is_first_click(event) {
+        clicks.shield_spot(event)
         lab.pick_at_random()
       }
     }
@@ -92,13 +94,14 @@ view Glow(grain: Grain) {
   <p class="glow" class.doubtful={@left_at > 0}>{coach_wording.glow(@left_at)}</p>
 }
 
+// Each step's buttons appear where the last one's were, so a double click would answer both.
 view Answers(step: Step) {
   <div class="answers">
     for answer in step.answers() key answer.name {
       <button
         class="primary"
         class.second={answer is :lit_up | :flat}
-        on.click={if is_single(event) { lab.give(answer) }}
+        on.click={if clicks.is_first_click(event) { lab.give(answer) }}
       >
         {coach_wording.label(answer)}
       </button>

@@ -19,10 +19,11 @@ pub view Debrief() {
       <div class="empty">
         <h2>"Nothing to mark yet"</h2>
         <p>"Measure some grains first. This is where you'll see their true axes."</p>
+        // The slice may come up where this button was.
         <button
           class="primary"
           on.click={
-            clicks.shield(event)
+            clicks.shield_spot(event)
             screens.open(:bench)
           }
         >

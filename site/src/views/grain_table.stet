@@ -51,8 +51,9 @@ fn download(rows: [Row]) {
   Files.download(File([text], "ice-fabric.csv"))
 }
 
+// The slice or a slider may come up where the button was.
 fn measure_again(grain: GrainNumber, click: PointerEvent) {
-  clicks.shield(click)
+  clicks.shield_spot(click)
   lab.pick(grain)
   screens.open(:bench)
 }

@@ -6,7 +6,7 @@ import ../lab
 import ../rules/bench { Answer }
 import ../rules/reading { Stance }
 import ../screens
-import ./clicks { is_single }
+import ./clicks
 import ./fabric_marks { FabricMarks }
 import ./fabric_summary { FabricSummary }
 import ./plot { Plot }
@@ -71,10 +71,11 @@ pub view Record() {
       "See the debrief"
     </button>
     <footer>
+      // Undo stays in its place, so a double click would take off two readings.
       <button
         class="ghost small"
         disabled={@count == 0}
-        on.click={if is_single(event) { archive.undo() }}
+        on.click={if clicks.is_first_click(event) { archive.undo() }}
       >
         <Icon name={icons.undo_2}/>"Undo last reading"
       </button>

@@ -43,7 +43,7 @@ pub view Stage() {
     @held = none
     if not hold.is_dragging and hold.grain is some(grain) {
       // Picking a grain levels a tilted stage, which slides another under the pointer.
-      if lab.bench.step == :exploring and lab.bench.tilt != 0 { clicks.shield(event) }
+      if lab.bench.step == :exploring and lab.bench.tilt != 0 { clicks.shield_spot(event) }
       lab.tap(grain)
     }
   }
