@@ -13,6 +13,8 @@
   --well: #07101a;
   --edge: #24394d;
   --faint: #93a9bc;
+  --text: #c5d5e2;
+  --snow: #e8f3fa;
   --ice: #7fdcf7;
   --amber: #ffc266;
   --fabric: #f08cff;
@@ -45,6 +47,22 @@ h1, h2 { font-family: var(--font-heading) }
 }
 
 .panel h2 { font-size: 1.45rem; line-height: 1.15 }
+
+/* A panel that has a heading, a control beside it, and a data table. */
+.table-panel { --border: var(--edge) }
+.table-panel tr { --row-background: var(--panel) }
+.table-panel :is(table, th) { background: var(--panel) }
+
+.table-panel > header {
+  display: flex;
+  flex-wrap: wrap;
+  gap: 0.5rem;
+  align-items: center;
+  justify-content: space-between;
+}
+
+/* The columns share whatever width there is, so the table never scrolls sideways. */
+.table-panel table { table-layout: auto; min-width: 0 }
 
 .masthead {
   display: grid;
@@ -90,8 +108,8 @@ html:has(.unsaved) { scroll-padding-bottom: 4.5rem }
 }
 
 .legend li { display: flex; gap: 0.4rem; align-items: center; margin: 0 }
-.key { width: 0.6rem; height: 0.6rem; border-radius: 50%; background: var(--verdict, #e8f3fa) }
-.key.hollow { width: 0.8rem; height: 0.8rem; border: 1.5px solid #e8f3fa; background: none }
+.key { width: 0.6rem; height: 0.6rem; border-radius: 50%; background: var(--verdict, var(--snow)) }
+.key.hollow { width: 0.8rem; height: 0.8rem; border: 1.5px solid var(--snow); background: none }
 
 .workbench {
   display: grid;

@@ -1,5 +1,5 @@
 .coach { grid-area: coach; outline: none }
-p { color: #c5d5e2; line-height: 1.5 }
+p { color: var(--text); line-height: 1.5 }
 p strong { color: white }
 
 header { display: flex; gap: 0.6rem; align-items: center; margin-block: -0.3rem -0.45rem }

@@ -10,5 +10,5 @@ header h2 { font-size: clamp(1.8rem, 4vw, 2.6rem); line-height: 1.1 }
 }
 
 .cards :global(svg) { width: 100%; max-width: 22rem; margin-inline: auto }
-.cards :global(p) { color: #c5d5e2 }
+.cards :global(p) { color: var(--text) }
 .empty { margin-top: 3rem }

@@ -22,7 +22,7 @@ fn row_of(source: Str, found: Fabric) -> Row {
 pub view FabricTable() {
   live compared = comparison.compare(archive.slice, archive.readings, archive.weighting)
 
-  <section class="panel fabric-table">
+  <section class="panel table-panel fabric-table">
     <header>
       <h2>"Your fabric, and the true one"</h2>
       <WeightingSwitch/>

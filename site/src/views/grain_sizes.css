@@ -1,6 +1,5 @@
 .cell { fill: var(--verdict); stroke: var(--well); stroke-width: 0.7; stroke-linejoin: round }
-.notch { fill: var(--ice) }
-.skipped { --verdict: #24394d }
+.skipped { --verdict: var(--edge) }
 
 /* So dark a swatch would be lost on the panel without a rim. */
 .key.skipped { outline: 1px solid #51687d }

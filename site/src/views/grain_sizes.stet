@@ -5,20 +5,19 @@ import ../rules/sampling { Sample }
 import ../rules/slice { SizeClass }
 import ./debrief_wording
 import ./drawing
-
-const map_radius = 100.0
+import ./plot { Notch }
 
 pub view GrainSizes(marks: List<Mark>, sample: Sample) {
   <section class="panel grain-sizes">
     <h2>{debrief_wording.sizes_title(sample.preference)}</h2>
-    <svg viewBox="-118 -116 236 232" role="img" aria-label="The slice, with your grains filled in">
-      <path class="notch" d="M0 -101 l-4.5 -11 h9 z"/>
+    <svg viewBox={plot.view_box} role="img" aria-label="The slice, with your grains filled in">
+      <Notch/>
       for grain in archive.slice.grains {
         verdict = marks.first_where(mark => mark.grain.number == grain.number)?.verdict
         <path
           class="cell {verdict?.name else "skipped"}"
           data-cell={grain.number}
-          d={drawing.outline(grain.cell.outline, map_radius)}
+          d={drawing.outline(grain.cell.outline, plot.radius)}
         />
       }
     </svg>

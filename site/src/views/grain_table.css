@@ -1,19 +1,7 @@
-header {
-  display: flex;
-  flex-wrap: wrap;
-  gap: 0.5rem;
-  align-items: center;
-  justify-content: space-between;
-}
-
-.grains { --border: var(--edge) }
-.grains :global(tr) { --row-background: var(--panel) }
-.grains :global(:is(table, th)) { background: var(--panel) }
 .verdict { color: var(--verdict); font-weight: 600 }
 .out-by { color: var(--faint); font-size: 0.85rem; font-weight: 400 }
 
-/* The columns share whatever width there is, and their words wrap, so the table never scrolls sideways. */
-.grains :global(table) { table-layout: auto; min-width: 0 }
+/* The words wrap, so that the columns can be narrow. */
 .grains :global(th button) { height: auto; min-height: 2rem; text-align: inherit }
 .grains :global(th button), .verdict, .out-by { white-space: normal }
 

@@ -73,7 +73,7 @@ pub view GrainTable(marks: List<Mark>) {
   live table =
     data_table.table(@rows, row => "{row.grain}", @columns, default_sort: "-error", is_paged: false)
 
-  <section class="panel grains">
+  <section class="panel table-panel grains">
     <header>
       <h2>"Grain by grain"</h2>
       <button class="small" on.click={download(@rows)}>

@@ -2,7 +2,7 @@
 header { display: grid; gap: 0.6rem; max-width: 54rem; padding-top: 0.5rem }
 header h2 { font-size: clamp(1.8rem, 4vw, 2.6rem); line-height: 1.1 }
 h3 { font-family: var(--font-heading); font-size: 1.25rem }
-p { color: #c5d5e2 }
+p { color: var(--text) }
 
 ol, .notes {
   display: grid;

@@ -25,4 +25,4 @@
   background: var(--well);
 }
 
-.bar span { display: block; height: 100%; background: #e8f3fa }
+.bar span { display: block; height: 100%; background: var(--snow) }

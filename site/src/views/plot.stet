@@ -6,6 +6,9 @@ import ./drawing
 
 pub const radius = 100.0
 
+// This leaves room round the rim for the notch and the bearings.
+pub const view_box: Str = "-118 -116 236 232"
+
 pub fn placement(axis: Axis) -> Text {
   "translate({drawing.coordinates(net.point(axis) * radius)})"
 }
@@ -16,13 +19,13 @@ pub fn diameter(bearing: Int) -> Text {
 }
 
 pub view Plot(label: Str, children: view()) {
-  <svg class="plot" viewBox="-118 -116 236 232" role="img" aria-label={label}>
+  <svg class="plot" viewBox={view_box} role="img" aria-label={label}>
     <circle class="paper" r={radius}/>
     <g class="grid">
       for bearing in 0..180 by 30 { <path d={diameter(bearing)}/> }
       for lean in [30, 60] { <circle r={net.point(Axis(0, lean)).y * radius}/> }
     </g>
-    <path class="notch" d="M0 -101 l-4.5 -11 h9 z"/>
+    <Notch/>
     <text x="110" y="3">"90"</text>
     <text y="112">"180"</text>
     <text x="-109" y="3">"270"</text>
@@ -31,4 +34,9 @@ pub view Plot(label: Str, children: view()) {
     }
     children()
   </svg>
+}
+
+// Bearings are counted from here.
+pub view Notch() {
+  <path class="notch" d="M0 -101 l-4.5 -11 h9 z"/>
 }

@@ -12,10 +12,10 @@ p { font-size: 0.85rem; line-height: 1.4 }
 
 footer { display: flex; justify-content: space-between; margin: 0 -0.5rem -0.4rem }
 
-.recorded { fill: #e8f3fa; stroke: var(--well); stroke-width: 0.8 }
+.recorded { fill: var(--snow); stroke: var(--well); stroke-width: 0.8 }
 .latest { animation: land 0.9s ease-out }
 
-.candidate-line { stroke: #c5d5e2; stroke-width: 1.4; stroke-dasharray: 4 3 }
+.candidate-line { stroke: var(--text); stroke-width: 1.4; stroke-dasharray: 4 3 }
 .across, .upright { stroke: var(--ice); color: var(--ice) }
 .along, .flat { stroke: var(--amber); color: var(--amber) }
 .candidate { fill: var(--well); stroke-width: 1.6 }
