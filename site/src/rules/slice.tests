@@ -35,13 +35,6 @@ test "in flowing ice, there's a flat direction that every axis avoids, but not i
   expect is_avoided == [true, false]
 }
 
-// Saved readings are marked against a slice that's cut again on each visit. If one of the tests
-// below fails, a change has moved the true axes out from under them.
-test "a slice is cut today as it always has been" {
-  grains = Slice(:young, 1).grains
-  expect [0, 46, 89].map(i => grains[i].axis) == [Axis(33, 66), Axis(57, 59), Axis(95, 75)]
-}
-
 // A grain as golden/ lists it.
 fn line_of(grain: Grain) -> Text {
   place = grain.cell.center * 45.0
@@ -49,6 +42,8 @@ fn line_of(grain: Grain) -> Text {
     + "{place.x.to_fixed(2)},{place.y.to_fixed(2)}"
 }
 
+// Saved readings are marked against a slice that's cut again on each visit. If one of the tests
+// below fails, a change has moved the true axes out from under them.
 test "each core's first slice has the axes, sizes and places that it always has had" {
   core = each(Core.all)
   lines = golden.first_slice(core)

@@ -1,5 +1,4 @@
 // The light that a student has seen while sweeping a dial, which helps them back to its lowest.
-import ./axis { Axis }
 import ./bench { Bench, Dial }
 import ./pose { Pose }
 

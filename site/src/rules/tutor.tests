@@ -1,4 +1,3 @@
-import ./axis { Bearing }
 import ./core { flattest_lean }
 import ./marking
 import ./reading { Reading }

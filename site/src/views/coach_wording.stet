@@ -6,8 +6,9 @@ import ../rules/tutor { Advice, StrayGlow }
 
 pub fn direction(axis: Axis) -> Text { "bearing {axis.bearing}°, lean {axis.lean}°" }
 
+// These two are for the four steps. Until a grain is picked, coach.stet has words of its own.
 pub table title(step: Step) -> Str {
-  :exploring => "Pick a grain"
+  :exploring => panic("no grain is picked")
   :darkening => "Turn until it's dark"
   :testing   => "Which of two directions?"
   :sloping   => "Tilt until it's dark again"
@@ -16,7 +17,7 @@ pub table title(step: Step) -> Str {
 
 pub fn instruction(step: Step) -> Str {
   match step {
-    :exploring => "Click any grain to measure it."
+    :exploring => panic("no grain is picked")
     :darkening => "Drag the slice round until the outlined grain is as black as it gets, and the meter reads 0. If it reads 0 all the way round, any turn will do."
     :testing => "The axis runs along the blue line or the amber one. Tilt well over to each side. If the grain stays dark, it's blue. If it lights up, it's amber."
     :sloping => "The axis now runs left to right, but how steeply? The stage has nodded back to relight the grain. Tilt until it's as black as it gets."

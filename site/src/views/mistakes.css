@@ -3,8 +3,8 @@ path { fill: none; stroke: currentColor; stroke-dasharray: 2 2 }
 .truth { fill: none; stroke: currentColor }
 .answer { fill: currentColor }
 
+/* The size is set in numbering.stet, which works out from it which numbers would overlap. */
 text {
-  font-size: 8px;
   font-weight: 600;
   text-anchor: middle;
   stroke: var(--well);

@@ -1,9 +1,9 @@
 // The debrief's card that sets each reading beside the truth.
 import ../rules/marking { Mark, Verdict }
 import ../rules/net
-import ../rules/numbering
 import ./debrief_wording
 import ./drawing
+import ./numbering
 import ./plot { Plot }
 
 pub view Mistakes(marks: List<Mark>) {
@@ -42,7 +42,9 @@ view MarkedReading(mark: Mark, is_numbered: Bool) {
     <circle class="truth" r="4.4" transform={plot.placement(mark.grain.axis)}/>
     <g class="answer" transform={plot.placement(mark.reading.axis())}>
       <circle r="2.6"/>
-      if is_numbered { <text y="-6">"{mark.grain.number}"</text> }
+      if is_numbered {
+        <text y="-6" font-size={numbering.font_size}>"{mark.grain.number}"</text>
+      }
     </g>
   </g>
 }

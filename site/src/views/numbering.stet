@@ -1,11 +1,15 @@
 // Which grains get their number printed on the debrief's plot of mistakes.
-import ./marking { Mark }
-import ./net
-import ./slice { GrainNumber }
+import ../rules/marking { Mark }
+import ../rules/net
+import ../rules/slice { GrainNumber }
+import ./plot
 
-// The room that a digit takes in views/mistakes.css, on a plot of radius 1.
-const digit_width = 0.05
-const digit_height = 0.07
+// The numbers are drawn at this size, in the plot's units.
+pub const font_size = 8.0
+
+// The room that a digit takes, on a plot of radius 1.
+const digit_width = 0.625 * font_size / plot.radius
+const digit_height = 0.875 * font_size / plot.radius
 
 // `marks` is in order of the grains' numbers. Each mistake is numbered, unless that would print
 // over a lower number.
